@@ -1,0 +1,67 @@
+// Who is calling, and which rows they may reach. A statement can only get a table from one of these
+// functions, and each asks for a caller who may use it.
+
+import json { Json }
+import keys
+import sql { Row }
+import server/auth
+import server/http { Staff }
+import server/row_ids
+import server/tables
+import server/verbs
+
+// ## Callers
+
+// In order of rank, since the library knows a role by its number. The publisher counts as staff.
+pub type Role = shop | staff | publisher
+pub Role is Json
+pub Role is Row
+
+pub check Publisher { pub readonly staff: Staff<Text> }
+
+pub Publisher is verbs.Caller<Text> {
+  checks = ["publisher"]
+  role = Int(Role.publisher)
+  fn admit(take by: Staff<Text>, _given: (), edit _tx: verbs.NoDatabase) -> Publisher {
+    Publisher { staff: by }
+  }
+}
+
+// The first migration adds this account, which is a publisher's.
+const admin_id: Str = "1"
+
+data TokenOwner is Row { id: Int, role: Role }
+
+// The admin's token is a setting. Every other is stored, as its hash.
+pub fn sign_in(request: http.SignInRequest, admin_token: keys.Key) -> auth.SignIn<Text> {
+  proof = auth.verify_key("ADMIN_TOKEN", request.bearer(), admin_token) catch e {
+    return auth.key_unavailable(e)
+  }
+
+  if proof is not none {
+    return auth.by_proof_lookup(proof, _ => :found(copy admin_id, Int(Role.publisher)))
+  }
+
+  auth.by_hash(request.bearer(), hash => {
+    owner = Accounts.whole().find_by_token<TokenOwner>("token_hash", hash) else return :unknown
+    :found("{owner.id}", Int(owner.role))
+  })
+}
+
+// ## Tables
+
+pub type Accounts {}
+
+Accounts is tables.Shared {
+  name = "account"
+  fixed = ["role"]
+}
+
+// This allows an `Id<Accounts>`. A change that replies with a row's text needs one, so that the
+// reply isn't repeated after the row has been deleted.
+pub Accounts is row_ids.Table {
+  Key = Int
+  fn column() -> row_ids.Column { Accounts.whole().ids_in("id") }
+}
+
+pub fn accounts(_: Publisher) -> sql.Writable<Accounts, sql.Everyone> { Accounts.rows() }
