@@ -65,3 +65,7 @@ pub Accounts is row_ids.Table {
 }
 
 pub fn accounts(_: Publisher) -> sql.Writable<Accounts, sql.Everyone> { Accounts.rows() }
+
+pub fn shops(_: Staff<Text>) -> sql.Rows<Accounts> {
+  Accounts.rows().where("role = 'shop'").read_only()
+}

@@ -1,15 +1,24 @@
-// The publisher adds accounts for staff and for shops.
+// The publisher adds accounts for staff and for shops, and hands out their tokens.
 import json { Json }
 import sql { Row }
-import server/db { Tx }
-import server/http { Created }
+import server/auth
+import server/db { Page, Tx }
+import server/http { Created, Staff }
 import server/row
 import server/row_ids { Id }
 import server/verbs { Verbs }
 import ./access { Accounts, Publisher, Role }
-import ./fields { Name }
+import ./fields { Name, Paging }
 
-pub fn add_routes(edit router: http.Router<Text>) { router.change("POST /accounts", add_account) }
+pub fn add_routes(edit router: http.Router<Text>) {
+  router.change("POST /accounts", add_account)
+  router.read("GET /accounts", list_accounts)
+  router.read("GET /shops", list_shops)
+
+  // A token is never stored, so a retry can't be sent the same one. It gets a new one.
+  router.change("POST /accounts/:id/token", replace_token, key: :ignored)
+  router.change("DELETE /accounts/:id/token", revoke_token)
+}
 
 data NewAccount is Json { name: Name, role: Role }
 data Account is Json, Row { id: Id<Accounts>, name: Text, role: Role }
@@ -19,4 +28,25 @@ fn add_account(publisher: Publisher, edit tx: Tx, new: NewAccount) -> Created<Ac
     insert into {access.accounts(publisher)} (name, role) values ({new.name}, {new.role})
     returning id, name, role
     """)))
+}
+
+fn list_accounts(publisher: Publisher, paging: Paging) -> Page<Account> {
+  db.page<Account>(access.accounts(publisher), "id", paging.page())
+}
+
+fn list_shops(staff: Staff<Text>, paging: Paging) -> Page<Account> {
+  db.page<Account>(access.shops(staff), "id", paging.page())
+}
+
+// The account's last token stops working.
+fn replace_token(publisher: Publisher, edit tx: Tx, id: Int) -> http.Response {
+  token = auth.new_token()
+  tx.must_change(
+    "update {access.accounts(publisher)} set token_hash = {token.hash} where id = {id}"
+  )
+  http.json_with_token(201, "token", token)
+}
+
+fn revoke_token(publisher: Publisher, edit tx: Tx, id: Int) {
+  tx.must_change("update {access.accounts(publisher)} set token_hash = null where id = {id}")
 }

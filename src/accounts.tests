@@ -12,3 +12,33 @@ test "the publisher adds an account" {
     expect publisher().post("/accounts", `{"name":" ","role":"staff"}`).status() == 400
   })
 }
+
+test "only the publisher hands out tokens, and a new token ends the last one" {
+  with_server(() => {
+    rima = scene.add_account("Rima", "staff")
+    expect rima.client.get("/shops").status() == 200
+    expect rima.client.post("/accounts/1/token", "").status() == 403
+    expect rima.client.post("/accounts", `{"name":"Me","role":"publisher"}`).status() == 403
+    expect publisher().post("/accounts/{rima.id}/token", "").status() == 201
+    expect rima.client.get("/shops").status() == 401
+    expect publisher().post("/accounts/99/token", "").status() == 404
+  })
+}
+
+test "a revoked token stops working" {
+  with_server(() => {
+    rima = scene.add_account("Rima", "staff")
+    expect publisher().delete("/accounts/{rima.id}/token").status() == 204
+    expect rima.client.get("/shops").status() == 401
+  })
+}
+
+test "staff can list the shops, and only the publisher every account" {
+  with_server(() => {
+    (staff, shop) = (scene.add_staff(), scene.add_account("Antoine", "shop"))
+    expect staff.get("/shops").json_at("items") == `[{"id":3,"name":"Antoine","role":"shop"}]`
+    expect shop.client.get("/shops").status() == 403
+    expect staff.get("/accounts").status() == 403
+    expect publisher().get("/accounts").int_at("items.size") == 3
+  })
+}

@@ -1,4 +1,8 @@
 // Inputs that several routes take.
+import server/owned
+
+// Reads a list's `after` and `limit` from the query string.
+pub type Paging = owned.Wanted<100>
 
 pub type Name = Text
   where not it.is_blank() and it.char_count() <= 200,

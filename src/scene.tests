@@ -1,5 +1,6 @@
 // Helpers for tests that run the real server beside an empty database, on a simulated network. The
 // clock starts on 2027-03-01, just after 09:00 UTC.
+import json
 import keys { FakeKeys }
 import server/db { Schema }
 import server/scenarios { TestClient, as_user }
@@ -21,3 +22,14 @@ pub fn with_token(name: Str, token: Str) -> TestClient {
 }
 
 pub fn publisher() -> TestClient { with_token("admin", admin_token) }
+
+pub data Person { id: Int, client: TestClient }
+
+pub fn add_account(name: Str, role: Str) -> Person {
+  body = json.object().text("name", name).text("role", role).finish()
+  id = publisher().post("/accounts", body).int_at("id")
+  token = publisher().post("/accounts/{id}/token", "").text_at("token")
+  Person { id, client: with_token(name, token) }
+}
+
+pub fn add_staff() -> TestClient { add_account("Rima", "staff").client }
