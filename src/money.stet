@@ -1,0 +1,65 @@
+// Dollars and Lebanese pounds. The books are in dollars, and pounds are valued at the rate that was
+// recorded with them.
+import json { Json }
+import sql { Row }
+
+pub type Usd = Decimal(2)
+
+// What one payment or delivery may be worth. The limit keeps every total far from overflowing.
+pub type Value = Usd where 0 <= it <= 10_000_000
+
+// A number of dollars or of pounds.
+pub type Units = Decimal(2)
+pub type Amount = Units where 0 <= it <= 1_000_000_000_000
+
+// Pounds to the dollar.
+pub type Rate = Units where 1 <= it <= 1_000_000_000
+
+pub type Copies = Int where 0 <= it <= 1_000_000
+
+pub type Currency = usd | lbp
+
+pub Currency is Json {
+  usd as "USD"
+  lbp as "LBP"
+}
+
+pub Currency is Row {
+  usd as "USD"
+  lbp as "LBP"
+}
+
+pub data Money { amount: Amount, currency: Currency, rate: Rate? = none }
+  where (currency == :lbp) == (rate is not none), "needs a rate if it's in LBP, and none if in USD"
+
+pub Money is Json
+pub Money is Row
+
+// Returns what `count` times this money is worth, or none if that's too much to be a Value.
+pub fn Money.value(self, count: Copies = 1) -> Value? {
+  // Dollars are taken as they are.
+  claim if @currency == :usd {
+    match result {
+      some(usd) => usd.units == @amount.units * count
+      none => @amount.units * count > 1_000_000_000
+    }
+  }
+
+  // Pounds are rounded once, to the nearest cent, with half a cent going up.
+  claim if @rate is some(rate) {
+    match result {
+      some(usd) => is_nearest(usd.units, @amount.units * count * 100, rate.units)
+      none => @amount.units * count * 100 > 1_000_000_000 * rate.units
+    }
+  }
+
+  units_per_dollar = if @rate is some(rate) { rate.units } else { 100 }
+  cents = try @amount.units.mul_div(count * 100, units_per_dollar, :half_up)
+  Value.of(Usd.units(cents))
+}
+
+// Whether `whole` is the whole number that's nearest to the fraction, or the larger of two that
+// are.
+pub spec fn is_nearest(whole: Int, numerator: Int, denominator: Int) -> Bool {
+  -denominator < 2 * (whole * denominator - numerator) <= denominator
+}
