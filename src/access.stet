@@ -69,3 +69,17 @@ pub fn accounts(_: Publisher) -> sql.Writable<Accounts, sql.Everyone> { Accounts
 pub fn shops(_: Staff<Text>) -> sql.Rows<Accounts> {
   Accounts.rows().where("role = 'shop'").read_only()
 }
+
+pub type Issues {}
+
+Issues is tables.Shared {
+  name = "issue"
+  fixed = ["number"]
+}
+
+pub Issues is row_ids.Table {
+  Key = Int
+  fn column() -> row_ids.Column { Issues.whole().ids_in("number") }
+}
+
+pub fn issues(_: Staff<Text>) -> sql.Writable<Issues, sql.Everyone> { Issues.rows() }

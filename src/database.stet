@@ -1,5 +1,6 @@
 // The tables, and the rules that the database keeps whichever route writes to them.
 import server/db
+import server/db_rules
 import server/idempotency_sql
 
 pub type Migrations {}
@@ -21,6 +22,21 @@ pub Migrations is db.Schema {
           token_hash bytea unique);
         insert into account (name, role) values ('admin', 'publisher')
         """,
+    ),
+    db.step(
+      "create_issue",
+      "create table issue (number bigint primary key, title text not null, shipped_on date)",
+    ),
+    db_rules.always(
+      "issues_ship_in_order",
+      "issue",
+      """
+        shipped_on is null or not exists (
+          select 1 from issue previous
+          where previous.number = issue.number - 1
+            and (previous.shipped_on is null or previous.shipped_on > issue.shipped_on))
+        """,
+      message: "An issue can't ship before the one that comes before it.",
     ),
   ]
 }

@@ -33,3 +33,15 @@ pub fn add_account(name: Str, role: Str) -> Person {
 }
 
 pub fn add_staff() -> TestClient { add_account("Rima", "staff").client }
+
+// Adds the issues from `first` to `last`, and ships none of them.
+pub fn add_issues(first: Int, last: Int) {
+  for number in first..=last {
+    body = json.object().int("number", number).text("title", "No. {number}").finish()
+    expect publisher().post("/issues", body).status() == 201
+  }
+}
+
+pub fn ship(number: Int) {
+  expect publisher().post("/issues/{number}/shipment", `{}`).status() == 200
+}

@@ -1,0 +1,83 @@
+// Issues are numbered one after another, and ship in that order, whenever they're ready.
+import error
+import json { Json }
+import sql { Row }
+import time { Date }
+import server/db { Page, Tx }
+import server/http { Created, Staff }
+import server/row
+import server/row_ids { Id }
+import server/verbs { Verbs }
+import ./access { Issues, Publisher }
+import ./fields { IssueNumber, Name, Paging }
+
+pub fn add_routes(edit router: http.Router<Text>) {
+  router.change("POST /issues", add_issue)
+  router.read("GET /issues", list_issues)
+  router.change("PATCH /issues/:number", rename)
+  router.change("POST /issues/:number/shipment", ship)
+  router.change("DELETE /issues/:number/shipment", undo_shipment)
+}
+
+pub data Issue { number: Id<Issues>, title: Text, shipped_on: Date? }
+pub Issue is Json { writes_null = true }
+pub Issue is Row { keyed_by = ["number"] }
+
+// Fails with 404 if there's no such issue.
+pub fn find(staff: Staff<Text>, edit tx: Tx, number: Int) -> Issue {
+  error.found(tx.find<Issue>(access.issues(staff), number))
+}
+
+data NewIssue is Json { number: IssueNumber, title: Name }
+
+// The first issue may have any number, since the magazine is older than these books.
+fn add_issue(staff: Staff<Text>, edit tx: Tx, new: NewIssue) -> Created<Issue> {
+  issues = access.issues(staff)
+  latest = tx.one<Int>("select number from {issues} order by number desc limit 1")
+  if latest is some(number) and new.number - 1 != number {
+    fail error.conflict("The next issue is number {number + 1}.", code: "not_next_issue")
+  }
+
+  Created(
+    row.required(
+      tx.execute_one<Issue>(
+        "insert into {issues} (number, title) values ({new.number}, {new.title}) returning *"
+      )
+    )
+  )
+}
+
+fn list_issues(staff: Staff<Text>, paging: Paging) -> Page<Issue> {
+  db.page<Issue>(access.issues(staff), "number", paging.page())
+}
+
+data NewTitle is Json { title: Name }
+
+fn rename(staff: Staff<Text>, edit tx: Tx, number: Int, new: NewTitle) -> Issue {
+  error.found(
+    tx.execute_one<Issue>(
+      "update {access.issues(staff)} set title = {new.title} where number = {number} returning *"
+    )
+  )
+}
+
+data Shipment is Json { shipped_on: Date? = none }
+
+// The database refuses a shipment, or the undoing of one, that would put the issues out of order.
+fn ship(staff: Staff<Text>, edit tx: Tx, number: Int, shipment: Shipment) -> Issue {
+  issue = find(staff, edit tx, number)
+  if issue.shipped_on is not none {
+    fail error.conflict("That issue has already shipped.", code: "already_shipped")
+  }
+
+  shipped = Issue { ..copy issue, shipped_on: fields.day_so_far("shipped_on", shipment.shipped_on) }
+  tx.save(access.issues(staff), issue, shipped)
+  shipped
+}
+
+// This is for an issue that was marked as shipped by mistake.
+fn undo_shipment(publisher: Publisher, edit tx: Tx, number: Int) {
+  tx.must_change(
+    "update {access.issues(publisher.staff)} set shipped_on = null where number = {number}"
+  )
+}
