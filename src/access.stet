@@ -83,3 +83,13 @@ pub Issues is row_ids.Table {
 }
 
 pub fn issues(_: Staff<Text>) -> sql.Writable<Issues, sql.Everyone> { Issues.rows() }
+
+pub type Readers {}
+Readers is tables.Shared { name = "reader" }
+
+pub Readers is row_ids.Table {
+  Key = Int
+  fn column() -> row_ids.Column { Readers.whole().ids_in("id") }
+}
+
+pub fn readers(_: Staff<Text>) -> sql.Writable<Readers, sql.Everyone> { Readers.rows() }

@@ -38,5 +38,9 @@ pub Migrations is db.Schema {
         """,
       message: "An issue can't ship before the one that comes before it.",
     ),
+    db.step(
+      "create_reader",
+      "create table reader (id bigserial primary key, name text not null, address text not null)",
+    ),
   ]
 }

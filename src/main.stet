@@ -12,10 +12,12 @@ import ./access { Role }
 import ./accounts
 import ./database
 import ./issues
+import ./readers
 
 fn add_routes(edit router: http.Router<Text>) {
   accounts.add_routes(edit router)
   issues.add_routes(edit router)
+  readers.add_routes(edit router)
   router.health("/healthz", () => true)
 }
 

@@ -45,3 +45,7 @@ pub fn add_issues(first: Int, last: Int) {
 pub fn ship(number: Int) {
   expect publisher().post("/issues/{number}/shipment", `{}`).status() == 200
 }
+
+pub fn add_reader(name: Str) -> Int {
+  publisher().post("/readers", json.object().text("name", name).finish()).int_at("id")
+}
