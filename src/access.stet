@@ -93,3 +93,15 @@ pub Readers is row_ids.Table {
 }
 
 pub fn readers(_: Staff<Text>) -> sql.Writable<Readers, sql.Everyone> { Readers.rows() }
+
+pub type Subscriptions {}
+Subscriptions is tables.Shared { name = "subscription" }
+
+pub fn subscriptions(_: Staff<Text>) -> sql.Writable<Subscriptions, sql.Everyone> {
+  Subscriptions.rows()
+}
+
+pub type Shares {}
+Shares is tables.Shared { name = "share" }
+
+pub fn shares(_: Staff<Text>) -> sql.Writable<Shares, sql.Everyone> { Shares.rows() }

@@ -42,5 +42,46 @@ pub Migrations is db.Schema {
       "create_reader",
       "create table reader (id bigserial primary key, name text not null, address text not null)",
     ),
+    // `usd` is what the payment was worth on receipt. A share's issue may not have been added yet.
+    db.step(
+      "create_subscription",
+      """
+        create table subscription (
+          id bigserial primary key,
+          reader_id bigint not null references reader,
+          first_issue bigint not null,
+          last_issue bigint not null check (last_issue >= first_issue),
+          amount numeric(15, 2) not null check (amount >= 0),
+          currency text not null check (currency in ('USD', 'LBP')),
+          rate numeric(12, 2) check (rate >= 1),
+          paid_on date not null,
+          usd numeric(10, 2) not null,
+          is_void boolean not null default false,
+          check ((currency = 'LBP') = (rate is not null)),
+          check (abs(usd * coalesce(rate, 1) - amount) * 200 <= coalesce(rate, 1)));
+        create index subscription_by_reader on subscription (reader_id, last_issue);
+        create table share (
+          subscription_id bigint not null references subscription,
+          issue bigint not null,
+          usd numeric(10, 2) not null check (usd >= 0),
+          primary key (subscription_id, issue))
+        """,
+    ),
+    db_rules.always(
+      "shares_add_up",
+      "subscription",
+      """
+        (select coalesce(sum(share.usd), 0) from share where share.subscription_id = subscription.id)
+          = case when is_void then 0 else usd end
+        """,
+    ),
+    db_rules.on_update(
+      "receipt_is_final",
+      "subscription",
+      """
+        (new.amount, new.currency, new.rate, new.usd)
+          is not distinct from (old.amount, old.currency, old.rate, old.usd)
+        """,
+    ),
   ]
 }

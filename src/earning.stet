@@ -1,4 +1,5 @@
 // When money is earned. These rules only compute, and know nothing of the database.
+import json { Json }
 import sql { Row }
 import ./money { Usd, Value }
 
@@ -50,9 +51,9 @@ proof fn within_exact_part(even: Int, odd_cents: Int, issues: Int, shipped: Int)
 }
 
 // The copies of one issue that were promised to one reader or to many, and the money for them.
-pub data Promise is Row { issue: Int, copies: Int, usd: Usd, is_shipped: Bool }
+pub data Promise is Json, Row { issue: Int, copies: Int, usd: Usd, is_shipped: Bool }
 
-pub data Balance { earned: Usd, unearned: Usd, copies_owed: Int }
+pub data Balance is Json { earned: Usd, unearned: Usd, copies_owed: Int }
 
 pub fn balance(promises: [Promise]) -> Balance {
   claim result.earned.units + result.unearned.units == promises.sum(promise => promise.usd.units)

@@ -3,6 +3,7 @@ import error
 import time { Date }
 import tzdata
 import server/owned
+import ./money { Copies, Money, Value }
 
 // Reads a list's `after` and `limit` from the query string.
 pub type Paging = owned.Wanted<100>
@@ -21,4 +22,9 @@ pub fn day_so_far(field: Str, given: Date?) -> Date {
   today = beirut.to_local(Clock.now()).date
   day = given else today
   error.check_field(field, if day <= today { some(day) } else { none }, "can't be in the future")
+}
+
+// Returns what `count` times this money is worth. Fails with 400 if that's too much for the books.
+pub fn value(field: Str, given: Money, count: Copies = 1) -> Value {
+  error.check_field(field, given.value(count), "must come to at most 10,000,000 dollars")
 }

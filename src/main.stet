@@ -13,11 +13,13 @@ import ./accounts
 import ./database
 import ./issues
 import ./readers
+import ./subscriptions
 
 fn add_routes(edit router: http.Router<Text>) {
   accounts.add_routes(edit router)
   issues.add_routes(edit router)
   readers.add_routes(edit router)
+  subscriptions.add_routes(edit router)
   router.health("/healthz", () => true)
 }
 

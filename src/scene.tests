@@ -3,7 +3,7 @@
 import json
 import keys { FakeKeys }
 import server/db { Schema }
-import server/scenarios { TestClient, as_user }
+import server/scenarios { Reply, TestClient, as_user }
 import server/test_db
 import ./database
 import ./main
@@ -48,4 +48,24 @@ pub fn ship(number: Int) {
 
 pub fn add_reader(name: Str) -> Int {
   publisher().post("/readers", json.object().text("name", name).finish()).int_at("id")
+}
+
+// These two return money as JSON.
+pub fn dollars(amount: Str) -> Text { `{"amount":` + amount + `,"currency":"USD"}` }
+
+pub fn pounds(amount: Str, rate: Str) -> Text {
+  `{"amount":` + amount + `,"currency":"LBP","rate":` + rate + `}`
+}
+
+pub fn subscription_json(reader_id: Int, issues: Int, paid: Str, first_issue: Int? = none) -> Text {
+  json.object()
+    .int("reader_id", reader_id)
+    .int("issues", issues)
+    .raw("paid", paid)
+    .put("first_issue", first_issue)
+    .finish()
+}
+
+pub fn subscribe(reader_id: Int, issues: Int, paid: Str, first_issue: Int? = none) -> Reply {
+  publisher().post("/subscriptions", subscription_json(reader_id, issues, paid, first_issue))
 }

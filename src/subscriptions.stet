@@ -1,0 +1,120 @@
+// A subscription is one payment for a run of issues. It's valued and spread over them when it's
+// entered, and each share is earned when its issue ships.
+import error
+import format { Flat }
+import json { Json }
+import sql { Row }
+import time { Date }
+import server/db { Page, Tx }
+import server/http { Created, Staff }
+import server/row
+import server/verbs { Verbs }
+import ./access
+import ./earning { Balance, Promise, Term }
+import ./fields { IssueNumber, Paging }
+import ./money { Money, Usd }
+import ./readers
+
+pub fn add_routes(edit router: http.Router<Text>) {
+  router.change("POST /subscriptions", subscribe)
+  router.read("GET /subscriptions", list_subscriptions)
+  router.query("GET /subscriptions/:id", show)
+}
+
+data Subscription is Json, Row {
+  id: Int,
+  reader_id: Int,
+  first_issue: Int,
+  last_issue: Int,
+  paid: Money,
+  paid_on: Date,
+  usd: Usd,
+  is_void: Bool,
+}
+
+data Progress is Json {
+  subscription: Flat<Subscription>,
+  balance: Flat<Balance>,
+  shares: List<Promise>,
+}
+
+data NewSubscription is Json {
+  reader_id: Int,
+  issues: Term,
+  first_issue: IssueNumber? = none,
+  paid: Money,
+  paid_on: Date? = none,
+}
+
+data NewShare is Row { subscription_id: Int, issue: Int, usd: Usd }
+
+fn subscribe(staff: Staff<Text>, edit tx: Tx, new: NewSubscription) -> Created<Progress> {
+  usd = fields.value("paid", new.paid)
+  paid_on = fields.day_so_far("paid_on", new.paid_on)
+  readers.must_exist(staff, edit tx, new.reader_id)
+  first_issue = starting_issue(staff, edit tx, new)
+
+  id = row.required(tx.execute_one<Int>("""
+    insert into {access.subscriptions(staff)}
+      (reader_id, first_issue, last_issue, amount, currency, rate, paid_on, usd)
+    values ({new.reader_id}, {first_issue}, {first_issue + new.issues - 1},
+      {new.paid.amount}, {new.paid.currency}, {new.paid.rate}, {paid_on}, {usd})
+    returning id
+    """))
+
+  var shares = List<NewShare>()
+  for at, share in earning.spread(usd, new.issues) {
+    shares.push(NewShare { subscription_id: id, issue: first_issue + at, usd: share })
+  }
+
+  _ = tx.insert_all(access.shares(staff), shares)
+  Created(show(staff, edit tx, id))
+}
+
+data IssuesSoFar is Row { first: Int?, last_shipped: Int? }
+
+// Unless staff choose, that's the next issue to ship, or the one after those that the reader has
+// already paid for.
+fn starting_issue(staff: Staff<Text>, edit tx: Tx, new: NewSubscription) -> Int {
+  so_far = row.required(tx.one<IssuesSoFar>("""
+    select min(number) as first, max(number) filter (where shipped_on is not null) as last_shipped
+    from {access.issues(staff)}
+    """))
+  first = so_far.first else fail error.conflict("Add the first issue first.", code: "no_issues")
+
+  if new.first_issue is some(chosen) {
+    // An earlier issue will never ship, so its share would be owed forever.
+    if chosen < first {
+      fail error.conflict("The books begin at issue {first}.", code: "before_books")
+    }
+
+    return chosen
+  }
+
+  next_to_ship = if so_far.last_shipped is some(last) { last + 1 } else { first }
+  paid_through = tx.one<Int>("""
+    select last_issue from {access.subscriptions(staff)}
+    where reader_id = {new.reader_id} and not is_void
+    order by last_issue desc limit 1
+    """)
+  if paid_through is some(last) { max(next_to_ship, last + 1) } else { next_to_ship }
+}
+
+fn show(staff: Staff<Text>, edit tx: Tx, id: Int) -> Progress {
+  subscription = error.found(tx.find<Subscription>(access.subscriptions(staff), id))
+  shares = tx.all<Promise>("""
+    select share.issue, 1 as copies, share.usd, issue.shipped_on is not null as is_shipped
+    from {access.shares(staff)} left join {access.issues(staff)} on issue.number = share.issue
+    where share.subscription_id = {id}
+    order by share.issue
+    """)
+  Progress { subscription: Flat(subscription), balance: Flat(earning.balance(shares)), shares }
+}
+
+data Filter is http.Query { reader_id: Int? = none }
+
+fn list_subscriptions(staff: Staff<Text>, filter: Filter, paging: Paging) -> Page<Subscription> {
+  var rows = access.subscriptions(staff)
+  if filter.reader_id is some(id) { rows = rows.where("reader_id = {id}") }
+  db.page<Subscription>(rows, "id", paging.page())
+}
