@@ -19,6 +19,7 @@ pub fn add_routes(edit router: http.Router<Text>) {
   router.change("POST /subscriptions", subscribe)
   router.read("GET /subscriptions", list_subscriptions)
   router.query("GET /subscriptions/:id", show)
+  router.change("POST /subscriptions/:id/void", void)
 }
 
 data Subscription is Json, Row {
@@ -117,4 +118,10 @@ fn list_subscriptions(staff: Staff<Text>, filter: Filter, paging: Paging) -> Pag
   var rows = access.subscriptions(staff)
   if filter.reader_id is some(id) { rows = rows.where("reader_id = {id}") }
   db.page<Subscription>(rows, "id", paging.page())
+}
+
+// Takes a mistaken subscription off the books. Its row stays, as a record of what was entered.
+fn void(staff: Staff<Text>, edit tx: Tx, id: Int) {
+  tx.must_change("update {access.subscriptions(staff)} set is_void = true where id = {id}")
+  tx.execute("delete from {access.shares(staff)} where subscription_id = {id}")
 }

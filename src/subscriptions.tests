@@ -107,3 +107,17 @@ test "the database refuses to lose a cent, or to change a recorded rate" {
     expect standing(id) == ["0.00", "100.00", "3"]
   })
 }
+
+test "a void subscription is still shown, but earns nothing and promises nothing" {
+  with_server(() => {
+    add_issues(1, 1)
+    nour = add_reader("Nour")
+    id = scene.subscribe(nour, 3, dollars("900")).int_at("id")
+    ship(1)
+    expect publisher().post("/subscriptions/{id}/void", "").status() == 204
+    expect publisher().post("/subscriptions/99/void", "").status() == 404
+    expect publisher().get("/subscriptions/{id}").json_at("is_void") == "true"
+    expect standing(id) == ["0.00", "0.00", "0"]
+    expect scene.subscribe(nour, 3, dollars("90")).int_at("first_issue") == 2
+  })
+}
