@@ -105,3 +105,13 @@ pub type Shares {}
 Shares is tables.Shared { name = "share" }
 
 pub fn shares(_: Staff<Text>) -> sql.Writable<Shares, sql.Everyone> { Shares.rows() }
+
+pub type Entries {}
+Entries is tables.Shared { name = "entry" }
+
+pub Entries is row_ids.Table {
+  Key = Int
+  fn column() -> row_ids.Column { Entries.whole().ids_in("id") }
+}
+
+pub fn entries(_: Staff<Text>) -> sql.Writable<Entries, sql.Everyone> { Entries.rows() }

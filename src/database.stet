@@ -83,5 +83,32 @@ pub Migrations is db.Schema {
           is not distinct from (old.amount, old.currency, old.rate, old.usd)
         """,
     ),
+    db.step(
+      "create_entry",
+      """
+        create table entry (
+          id bigserial primary key,
+          kind text not null check (kind in ('advertisement', 'cost')),
+          issue bigint not null references issue,
+          description text not null,
+          amount numeric(15, 2) not null check (amount >= 0),
+          currency text not null check (currency in ('USD', 'LBP')),
+          rate numeric(12, 2) check (rate >= 1),
+          paid_on date not null,
+          usd numeric(10, 2) not null,
+          is_void boolean not null default false,
+          check ((currency = 'LBP') = (rate is not null)),
+          check (abs(usd * coalesce(rate, 1) - amount) * 200 <= coalesce(rate, 1)));
+        create index entry_by_issue on entry (issue, id)
+        """,
+    ),
+    db_rules.on_update(
+      "entry_is_final",
+      "entry",
+      """
+        (new.amount, new.currency, new.rate, new.usd)
+          is not distinct from (old.amount, old.currency, old.rate, old.usd)
+        """,
+    ),
   ]
 }

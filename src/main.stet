@@ -11,6 +11,7 @@ import server/http
 import ./access { Role }
 import ./accounts
 import ./database
+import ./entries
 import ./issues
 import ./readers
 import ./subscriptions
@@ -20,6 +21,7 @@ fn add_routes(edit router: http.Router<Text>) {
   issues.add_routes(edit router)
   readers.add_routes(edit router)
   subscriptions.add_routes(edit router)
+  entries.add_routes(edit router)
   router.health("/healthz", () => true)
 }
 

@@ -69,3 +69,8 @@ pub fn subscription_json(reader_id: Int, issues: Int, paid: Str, first_issue: In
 pub fn subscribe(reader_id: Int, issues: Int, paid: Str, first_issue: Int? = none) -> Reply {
   publisher().post("/subscriptions", subscription_json(reader_id, issues, paid, first_issue))
 }
+
+pub fn enter(kind: Str, issue: Int, paid: Str) -> Reply {
+  entry = json.object().text("kind", kind).int("issue", issue).text("description", "An entry")
+  publisher().post("/entries", entry.raw("paid", paid).finish())
+}
