@@ -5,7 +5,7 @@ import json { Json }
 import keys
 import sql { Row }
 import server/auth
-import server/http { Staff }
+import server/http { MaybeStaff, Staff }
 import server/row_ids
 import server/tables
 import server/verbs
@@ -115,3 +115,19 @@ pub Entries is row_ids.Table {
 }
 
 pub fn entries(_: Staff<Text>) -> sql.Writable<Entries, sql.Everyone> { Entries.rows() }
+
+pub type Deliveries {}
+
+Deliveries is tables.Shared {
+  name = "delivery"
+  fixed = ["shop_id", "issue"]
+}
+
+pub fn deliveries(_: Staff<Text>) -> sql.Writable<Deliveries, sql.Everyone> { Deliveries.rows() }
+
+// Staff reach every delivery, and a shop only its own.
+pub fn reachable_deliveries(user: MaybeStaff<Text>) -> sql.Writable<Deliveries, sql.Everyone> {
+  if user.staff is some(staff) { return deliveries(staff) }
+  shop_id = user.caller.id.to_int() else panic("sign_in names each caller by their account's id")
+  Deliveries.rows().where("shop_id = {shop_id}")
+}

@@ -110,5 +110,32 @@ pub Migrations is db.Schema {
           is not distinct from (old.amount, old.currency, old.rate, old.usd)
         """,
     ),
+    db.step(
+      "create_delivery",
+      """
+        create table delivery (
+          id bigserial primary key,
+          shop_id bigint not null references account,
+          issue bigint not null references issue,
+          copies bigint not null check (copies between 1 and 1000000),
+          amount numeric(15, 2) not null check (amount >= 0),
+          currency text not null check (currency in ('USD', 'LBP')),
+          rate numeric(12, 2) check (rate >= 1),
+          returned bigint check (returned between 0 and copies),
+          sold bigint generated always as (copies - returned) stored,
+          check ((currency = 'LBP') = (rate is not null)),
+          unique (shop_id, issue));
+        create index delivery_by_issue on delivery (issue, id)
+        """,
+    ),
+    db_rules.always(
+      "reports_follow_shipment",
+      "delivery",
+      """
+        returned is null or exists (
+          select 1 from issue where issue.number = delivery.issue and issue.shipped_on is not null)
+        """,
+      message: "Only an issue that has shipped can have shops' reports.",
+    ),
   ]
 }

@@ -11,6 +11,7 @@ import server/http
 import ./access { Role }
 import ./accounts
 import ./database
+import ./deliveries
 import ./entries
 import ./issues
 import ./readers
@@ -22,6 +23,7 @@ fn add_routes(edit router: http.Router<Text>) {
   readers.add_routes(edit router)
   subscriptions.add_routes(edit router)
   entries.add_routes(edit router)
+  deliveries.add_routes(edit router)
   router.health("/healthz", () => true)
 }
 

@@ -74,3 +74,13 @@ pub fn enter(kind: Str, issue: Int, paid: Str) -> Reply {
   entry = json.object().text("kind", kind).int("issue", issue).text("description", "An entry")
   publisher().post("/entries", entry.raw("paid", paid).finish())
 }
+
+pub fn deliver(shop_id: Int, issue: Int, copies: Int, price: Str) -> Reply {
+  delivery = json.object().int("shop_id", shop_id).int("issue", issue).int("copies", copies)
+  publisher().post("/deliveries", delivery.raw("price", price).finish())
+}
+
+pub fn report(by: TestClient, delivery_id: Int, sold: Int, returned: Int) -> Reply {
+  body = json.object().int("sold", sold).int("returned", returned).finish()
+  by.put("/deliveries/{delivery_id}/report", body)
+}

@@ -1,0 +1,115 @@
+import keys
+import tasks
+import server/scenarios
+import ./scene { Person, add_account, add_issues, dollars, pounds, publisher, ship, with_server }
+
+with scenarios, Keys, keys.KeyChecks = scene.fake_keys()
+
+// Returns a shop, and the id of its 40 copies of issue 1, which hasn't shipped.
+fn shop_with_copies() -> (Person, Int) {
+  add_issues(1, 1)
+  shop = add_account("Antoine", "shop")
+  (copy shop, scene.deliver(shop.id, 1, 40, dollars("5")).int_at("id"))
+}
+
+fn terms(copies: Int, price: Str) -> Text {
+  json.object().int("copies", copies).raw("price", price).finish()
+}
+
+test "a shop has one delivery of an issue, which staff can change or remove" {
+  with_server(() => {
+    (shop, id) = shop_with_copies()
+    expect scene.deliver(shop.id, 1, 10, dollars("5")).text_at("code") == "already_delivered"
+    expect publisher().put("/deliveries/{id}", terms(50, dollars("5"))).int_at("copies") == 50
+    expect shop.client.put("/deliveries/{id}", terms(50, dollars("1"))).status() == 403
+    expect publisher().delete("/deliveries/{id}").status() == 204
+    expect shop.client.get("/deliveries").int_at("items.size") == 0
+  })
+}
+
+test "a delivery needs a shop, an issue, some copies and a value that fits" {
+  with_server(() => {
+    (shop, id) = shop_with_copies()
+    add_issues(2, 2)
+    expect scene.deliver(add_account("Rima", "staff").id, 2, 10, dollars("5")).status() == 404
+    expect scene.deliver(shop.id, 3, 10, dollars("5")).status() == 404
+    expect scene.deliver(shop.id, 2, 0, dollars("5")).status() == 400
+    expect scene.deliver(shop.id, 2, 1_000_000, dollars("10.01")).status() == 400
+    expect publisher().put("/deliveries/{id}", terms(1_000_000, dollars("10.01"))).status() == 400
+  })
+}
+
+test "a report has to account for every copy of an issue that has shipped" {
+  with_server(() => {
+    (shop, id) = shop_with_copies()
+    expect scene.report(shop.client, id, 30, 10).status() == 409
+    ship(1)
+    expect scene.report(shop.client, id, 30, 9).text_at("code") == "copies_do_not_add_up"
+    expect scene.report(shop.client, id, 30, 11).text_at("code") == "copies_do_not_add_up"
+    expect scene.report(shop.client, id, 41, -1).status() == 400
+    expect shop.client.get("/deliveries").json_at("items.0.sold") == "null"
+    expect scene.report(shop.client, id, 30, 10).int_at("sold") == 30
+    expect publisher().delete("/issues/1/shipment").status() == 409
+  })
+}
+
+test "a report stands until staff withdraw it, but the rate can still be entered" {
+  with_server(() => {
+    (shop, id) = shop_with_copies()
+    ship(1)
+    expect scene.report(shop.client, id, 30, 10).status() == 200
+    expect scene.report(shop.client, id, 30, 10).status() == 200
+    expect scene.report(shop.client, id, 10, 30).text_at("code") == "already_reported"
+    expect publisher().put("/deliveries/{id}", terms(50, dollars("5"))).status() == 409
+    expect publisher().delete("/deliveries/{id}").status() == 409
+
+    price = pounds("450000.00", "95000.00")
+    expect publisher().put("/deliveries/{id}", terms(40, price)).status() == 200
+    expect shop.client.get("/deliveries").json_at("items.0.price") == price
+
+    staff = scene.add_staff()
+    expect shop.client.delete("/deliveries/{id}/report").status() == 403
+    expect staff.delete("/deliveries/{id}/report").status() == 204
+    expect scene.report(staff, id, 10, 30).int_at("returned") == 30
+  })
+}
+
+test "a shop sees and reports only its own copies" {
+  with_server(() => {
+    (shop, id) = shop_with_copies()
+    other = add_account("Halabi", "shop")
+    _ = scene.deliver(other.id, 1, 10, dollars("5"))
+    ship(1)
+    expect other.client.get("/deliveries").int_at("items.size") == 1
+    expect other.client.get("/deliveries?shop_id={shop.id}").int_at("items.size") == 0
+    expect scene.report(other.client, id, 30, 10).status() == 404
+    expect publisher().get("/deliveries?issue=1").int_at("items.size") == 2
+  })
+}
+
+test "of two different reports that are sent at once, one stands" {
+  with_server(() => {
+    (shop, id) = shop_with_copies()
+    ship(1)
+    people = [shop.client, publisher()]
+    statuses = tasks.map_index(2, i => scene.report(people[i], id, 40 - i, i).status())
+    expect statuses.sorted() == [200, 409]
+    expect statuses.find(200) == publisher().get("/deliveries").int_at("items.0.returned")
+  })
+}
+
+test "a report can't slip in while its issue's shipment is being undone" {
+  with_server(() => {
+    (shop, id) = shop_with_copies()
+    ship(1)
+    replies = tasks.map_index(2, i => {
+      if i == 0 {
+        scene.report(shop.client, id, 30, 10)
+      } else {
+        publisher().delete("/issues/1/shipment")
+      }
+    })
+
+    expect replies.count(reply => reply.status() == 409) == 1
+  })
+}
