@@ -2,6 +2,7 @@
 import json { Json }
 import sql { Row }
 import ./money { Usd, Value }
+import ./returns { Basis }
 
 // How many issues a subscription promises.
 pub type Term = Int where 1 <= it <= 240
@@ -73,4 +74,74 @@ pub fn balance(promises: [Promise]) -> Balance {
   }
 
   total
+}
+
+// What a shop's copies of one issue bring in.
+pub data Sale is Json {
+  shop_id: Int,
+  copies: Int,
+  sold: Int,
+  returned: Int,
+  basis: Basis,
+  usd: Usd,
+}
+
+// The payments that belong to one issue, whether or not it has shipped.
+pub data Payments is Row { subscriptions: Usd, advertising: Usd, costs: Usd }
+
+// `estimated` is the part of `newsstand` that shops haven't confirmed. `unearned` is what readers
+// and advertisers have paid for an issue that hasn't shipped.
+pub data Statement is Json {
+  subscriptions: Usd = 0,
+  advertising: Usd = 0,
+  newsstand: Usd = 0,
+  estimated: Usd = 0,
+  revenue: Usd = 0,
+  costs: Usd,
+  profit: Usd,
+  unearned: Usd = 0,
+}
+
+pub fn statement(is_shipped: Bool, paid: Payments, sales: [Sale]) -> Statement {
+  claim result.revenue == result.subscriptions + result.advertising + result.newsstand
+  claim result.costs == paid.costs and result.profit == result.revenue - paid.costs
+
+  // An issue earns nothing until it ships.
+  claim if not is_shipped {
+    result.subscriptions == 0
+      and result.advertising == 0
+      and result.newsstand == 0
+      and result.estimated == 0
+  }
+
+  claim if is_shipped {
+    result.subscriptions == paid.subscriptions
+      and result.advertising == paid.advertising
+      and result.newsstand == sales.sum(sale => sale.usd)
+  }
+
+  // No payment is lost or counted twice.
+  claim result.subscriptions + result.advertising + result.unearned
+    == paid.subscriptions + paid.advertising
+
+  // Once every shop has reported, nothing is a guess.
+  claim if sales.all(sale => sale.basis == :reported) { result.estimated == 0 }
+
+  Payments { subscriptions, advertising, costs } = paid
+  if not is_shipped {
+    return Statement { costs, profit: -costs, unearned: subscriptions + advertising }
+  }
+
+  newsstand = sales.sum(sale => sale.usd)
+  estimated = sales.filter(sale => sale.basis != :reported).sum(sale => sale.usd)
+  revenue = subscriptions + advertising + newsstand
+  Statement {
+    subscriptions,
+    advertising,
+    newsstand,
+    estimated,
+    revenue,
+    costs,
+    profit: revenue - costs,
+  }
 }

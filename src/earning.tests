@@ -12,3 +12,22 @@ test "only the issues that have shipped are earned" {
   expect balance(promises) == Balance { earned: 20, unearned: 25.01, copies_owed: 3 }
   expect balance([]) == Balance { earned: 0, unearned: 0, copies_owed: 0 }
 }
+
+test "an issue's revenue waits for it to ship, and its costs don't" {
+  paid = Payments { subscriptions: 300, advertising: 500, costs: 700 }
+  sales = [
+    Sale { shop_id: 1, copies: 10, sold: 8, returned: 2, basis: :reported, usd: 40 },
+    Sale { shop_id: 2, copies: 10, sold: 5, returned: 5, basis: :shop_history, usd: 25 },
+  ]
+
+  expect statement(false, paid, sales) == Statement { costs: 700, profit: -700, unearned: 800 }
+  expect statement(true, paid, sales) == Statement {
+    subscriptions: 300,
+    advertising: 500,
+    newsstand: 65,
+    estimated: 25,
+    revenue: 865,
+    costs: 700,
+    profit: 165,
+  }
+}
