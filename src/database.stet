@@ -137,5 +137,6 @@ pub Migrations is db.Schema {
         """,
       message: "Only an issue that has shipped can have shops' reports.",
     ),
+    db.step("index_shares", "create index share_by_issue on share (issue) include (usd)"),
   ]
 }

@@ -14,6 +14,7 @@ import ./database
 import ./deliveries
 import ./entries
 import ./issues
+import ./profit
 import ./readers
 import ./subscriptions
 
@@ -24,6 +25,7 @@ fn add_routes(edit router: http.Router<Text>) {
   subscriptions.add_routes(edit router)
   entries.add_routes(edit router)
   deliveries.add_routes(edit router)
+  profit.add_routes(edit router)
   router.health("/healthz", () => true)
 }
 

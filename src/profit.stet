@@ -1,0 +1,103 @@
+// The publisher's report of profit per issue. It's worked out afresh from the rows each time, so no
+// estimate is ever stored, and none can outlive a shop's report.
+import format { Flat }
+import json { Json }
+import sql { Row }
+import server/db { Page, Tx }
+import server/http { Staff }
+import server/row
+import server/verbs { Verbs }
+import ./access { Publisher }
+import ./earning { Payments, Sale, Statement }
+import ./fields { Paging }
+import ./issues { Issue }
+import ./money { Copies, Money }
+import ./returns { History }
+
+pub fn add_routes(edit router: http.Router<Text>) {
+  router.query("GET /reports/profit", list_issues)
+  router.query("GET /reports/profit/:number", show_issue)
+}
+
+data IssueProfit is Json { issue: Flat<Issue>, statement: Flat<Statement> }
+data WithShops is Json { profit: Flat<IssueProfit>, shops: List<Sale> }
+
+fn list_issues(publisher: Publisher, edit tx: Tx, paging: Paging) -> Page<IssueProfit> {
+  page = tx.page<Issue>(access.issues(publisher.staff), "number", paging.page())
+  histories = read_histories(publisher.staff, edit tx)
+  var items = List<IssueProfit>()
+  for issue in page.items {
+    items.push(work_out(publisher.staff, edit tx, issue, histories).profit.value)
+  }
+
+  Page { items, next: page.next }
+}
+
+fn show_issue(publisher: Publisher, edit tx: Tx, number: Int) -> WithShops {
+  issue = issues.find(publisher.staff, edit tx, number)
+  histories = read_histories(publisher.staff, edit tx)
+  work_out(publisher.staff, edit tx, issue, histories)
+}
+
+data Delivered is Row { shop_id: Int, copies: Copies, price: Money, returned: Copies? }
+
+fn work_out(staff: Staff<Text>, edit tx: Tx, issue: Issue, histories: Histories) -> WithShops {
+  number = issue.number
+  paid = row.required(tx.one<Payments>("""
+    select
+      (select coalesce(sum(usd), 0) from {access.shares(staff)} where issue = {number}) as subscriptions,
+      coalesce(sum(usd) filter (where kind = 'advertisement'), 0) as advertising,
+      coalesce(sum(usd) filter (where kind = 'cost'), 0) as costs
+    from {access.entries(staff)} where issue = {number} and not is_void
+    """))
+  deliveries = tx.all<Delivered>("""
+    select shop_id, copies, amount, currency, rate, returned
+    from {access.deliveries(staff)} where issue = {number} order by shop_id
+    """)
+
+  shops = deliveries.map(delivered => delivered.sale(histories))
+  statement = earning.statement(issue.shipped_on is not none, paid, shops)
+  WithShops { profit: Flat(IssueProfit { issue: Flat(issue), statement: Flat(statement) }), shops }
+}
+
+fn Delivered.sale(self, histories: Histories) -> Sale {
+  unsold = returns.count(@copies, @returned, histories.by_shop.get(@shop_id), histories.together)
+  sold = @copies - unsold.copies
+  usd = @price.value(sold)
+    else panic("a delivery is only accepted if all of its copies have a value")
+  Sale {
+    shop_id: @shop_id,
+    copies: @copies,
+    sold,
+    returned: unsold.copies,
+    basis: unsold.basis,
+    usd,
+  }
+}
+
+// A shop's history is its latest reports, so that an estimate follows a change in its trade.
+const reports_in_history = 6
+
+data Histories { by_shop: Map<Int, History>, together: History? }
+data ShopHistory is Row { shop_id: Int, history: History }
+
+fn read_histories(staff: Staff<Text>, edit tx: Tx) -> Histories {
+  shops = tx.all<ShopHistory>("""
+    select shop_id, sum(copies)::bigint as copies, sum(returned)::bigint as returned
+    from (
+      select shop_id, copies, returned,
+        row_number() over (partition by shop_id order by issue desc) as age
+      from {access.deliveries(staff)} where returned is not null) report
+    where age <= {reports_in_history}
+    group by shop_id
+    """)
+  if shops.is_empty() { return Histories { by_shop: Map(), together: none } }
+
+  Histories {
+    by_shop: Map.of(shops, shop => (shop.shop_id, shop.history)),
+    together: History {
+      copies: shops.sum(shop => shop.history.copies),
+      returned: shops.sum(shop => shop.history.returned),
+    },
+  }
+}
