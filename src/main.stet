@@ -14,6 +14,7 @@ import ./database
 import ./deliveries
 import ./entries
 import ./issues
+import ./owed
 import ./profit
 import ./readers
 import ./subscriptions
@@ -26,6 +27,7 @@ fn add_routes(edit router: http.Router<Text>) {
   entries.add_routes(edit router)
   deliveries.add_routes(edit router)
   profit.add_routes(edit router)
+  owed.add_routes(edit router)
   router.health("/healthz", () => true)
 }
 
