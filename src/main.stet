@@ -17,6 +17,7 @@ import ./issues
 import ./owed
 import ./profit
 import ./readers
+import ./renewals
 import ./subscriptions
 
 fn add_routes(edit router: http.Router<Text>) {
@@ -28,6 +29,7 @@ fn add_routes(edit router: http.Router<Text>) {
   deliveries.add_routes(edit router)
   profit.add_routes(edit router)
   owed.add_routes(edit router)
+  renewals.add_routes(edit router)
   router.health("/healthz", () => true)
 }
 

@@ -1,0 +1,52 @@
+import keys
+import server/scenarios
+import ./scene { add_issues, add_reader, dollars, publisher, ship, with_server }
+
+with scenarios, Keys, keys.KeyChecks = scene.fake_keys()
+
+// Adds a reader with a subscription for each first and last issue, and returns the last one's id.
+fn reader_of(runs: [(Int, Int)]) -> Int {
+  reader = add_reader("A reader")
+  var id = 0
+  for (first, last) in runs {
+    id = scene.subscribe(reader, last - first + 1, dollars("20"), first).int_at("id")
+  }
+
+  id
+}
+
+fn overall() -> List<Text> {
+  shown = publisher().get("/reports/renewals")
+  ["due", "renewed", "came_back", "renewed_percent"].map(field => shown.json_at(field))
+}
+
+test "a reader is due once their last issue ships, and renews if they miss none" {
+  with_server(() => {
+    add_issues(1, 3)
+    _ = reader_of([(1, 2), (3, 4)])
+    _ = reader_of([(1, 2), (4, 5)])
+    _ = reader_of([(1, 2)])
+    _ = reader_of([(1, 3), (3, 6)])
+    ship(1)
+    expect overall() == ["0", "0", "0", "null"]
+    ship(2)
+    expect overall() == ["3", "1", "1", "33.3"]
+    ship(3)
+    expect overall() == ["4", "2", "1", "50.0"]
+    expect publisher().get("/reports/renewals").json_at("issues.1")
+      == `{"last_issue":3,"due":1,"renewed":1,"came_back":0,"renewed_percent":100.0}`
+  })
+}
+
+test "a second copy isn't a renewal, and nor is a void subscription" {
+  with_server(() => {
+    add_issues(1, 1)
+    _ = reader_of([(1, 1), (1, 1), (1, 4)])
+    for id in [reader_of([(1, 1), (2, 3)]), reader_of([(1, 1)])] {
+      expect publisher().post("/subscriptions/{id}/void", "").status() == 204
+    }
+
+    ship(1)
+    expect overall() == ["2", "0", "0", "0.0"]
+  })
+}
