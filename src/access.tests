@@ -1,0 +1,66 @@
+import keys
+import server/access_test { Customer }
+import server/request_search { Seed }
+import server/scenarios
+import ./scene { dollars, publisher, with_server }
+
+with scenarios, Keys, keys.KeyChecks = scene.fake_keys()
+
+// A magazine with a little of everything, so that each route has something to work on.
+fn with_magazine(test_scene: fn()) {
+  with_server(() => {
+    scene.add_issues(1, 3)
+    _ = scene.subscribe(scene.add_reader("Nour Haddad"), 2, scene.pounds("900000", "90000"))
+    _ = scene.enter("cost", 1, dollars("400"))
+    scene.ship(1)
+    scene.ship(2)
+    test_scene()
+  })
+}
+
+fn set_up_shop(name: Str) -> Customer {
+  in_pounds = scene.pounds("450000", "90000")
+  shop = scene.add_account(name, "shop")
+  first = scene.deliver(shop.id, 1, 4, dollars("5")).int_at("id")
+  _ = scene.deliver(shop.id, 2, 4, in_pounds)
+  _ = publisher()
+    .put("/deliveries/{first}", json.object().int("copies", 4).raw("price", in_pounds).finish())
+  _ = scene.enter("advertisement", 1, in_pounds)
+  _ = scene.subscribe(1, 2, in_pounds)
+  _ = scene.report(shop.client, first, 3, 1)
+  _ = shop.client.get("/deliveries?after={shop.client.get("/deliveries?limit=1").text_at("next")}")
+
+  clerk = scene.add_account("{name}'s clerk", "staff").client
+  Customer {
+    people: [copy shop.client],
+    staff: [publisher(), copy clerk],
+    staff_only: [
+      "/accounts/*",
+      "/shops",
+      "/issues/*",
+      "/readers/*",
+      "/subscriptions/*",
+      "/entries/*",
+      "/reports/*",
+      "POST /deliveries",
+      "PUT DELETE /deliveries/:id",
+      "DELETE /deliveries/:id/report",
+    ],
+    refused: [(copy clerk, "/accounts/*"), (clerk, "/reports/*")],
+  }
+}
+
+// This finds each route by itself, including any that's added later.
+test "each route keeps shops apart, and keeps the reports for the publisher" {
+  set_time_limit(5m)
+  access_test.run(with_magazine, set_up_shop)
+}
+
+fn set_up_office(name: Str) -> Customer {
+  Customer { people: [publisher()] + set_up_shop(name).people }
+}
+
+test "no sequence of requests gets a 500 or breaks a rule of the database" (seed: Seed) {
+  set_time_limit(5m)
+  request_search.run(with_magazine, seed, set_up_office)
+}
