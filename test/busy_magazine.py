@@ -1,0 +1,154 @@
+#!/usr/bin/env python3
+"""Runs two copies of the built server on one database. Several clerks enter a magazine's history at
+once, along with the largest values that are allowed, and the reports have to add up after a kill.
+
+READERS sets the size of that history.
+"""
+import json
+import os
+import random
+import subprocess
+import time
+import urllib.error
+import urllib.request
+import uuid
+from concurrent.futures import ThreadPoolExecutor
+from decimal import ROUND_HALF_UP, Decimal
+
+TOKEN = "the-admin-token-for-this-script"
+PORTS = [int(os.environ["PORT"]), int(os.environ["PORT"]) + 1]
+READERS = int(os.environ.get("READERS", 400))
+ISSUES, SHIPPED, SHOPS = 100, 90, 10
+servers = []
+
+
+def start(port):
+    settings = dict(os.environ, PORT=str(port), ADMIN_TOKEN=TOKEN)
+    with open(f"{port}.log", "a") as log:
+        servers.append(subprocess.Popen([os.environ["PROGRAM"]], env=settings, stderr=log))
+    for _ in range(600):
+        try:
+            urllib.request.urlopen(f"http://127.0.0.1:{port}/healthz", timeout=5).close()
+            return
+        except OSError:
+            time.sleep(0.1)
+    raise SystemExit("the server didn't start:\n" + open(f"{port}.log").read())
+
+
+def stop_all():
+    while servers:
+        server = servers.pop()
+        server.kill()
+        server.wait()
+
+
+def call(method, path, body=None):
+    request = urllib.request.Request(
+        f"http://127.0.0.1:{random.choice(PORTS)}{path}",
+        method=method,
+        data=None if body is None else json.dumps(body).encode(),
+        headers={
+            "authorization": f"Bearer {TOKEN}",
+            "content-type": "application/json",
+            "idempotency-key": str(uuid.uuid4()),
+        },
+    )
+    try:
+        with urllib.request.urlopen(request, timeout=60) as reply:
+            return json.load(reply, parse_float=Decimal)
+    except urllib.error.HTTPError as refusal:
+        raise SystemExit(f"{method} {path} got {refusal.code}: {refusal.read()}")
+
+
+def every_page(path):
+    page = call("GET", path)
+    yield from page["items"]
+    while page.get("next"):
+        page = call("GET", f"{path}?after={page['next']}")
+        yield from page["items"]
+
+
+def subscribe(reader, issues, first_issue, pounds, rate):
+    """Returns what the payment should be worth."""
+    paid = {"amount": pounds, "currency": "LBP", "rate": rate}
+    body = {"reader_id": reader, "issues": issues, "first_issue": first_issue, "paid": paid}
+    call("POST", "/subscriptions", body)
+    return (Decimal(pounds) / rate).quantize(Decimal("0.01"), ROUND_HALF_UP)
+
+
+def add_reader(seed):
+    draw = random.Random(seed)
+    reader = call("POST", "/readers", {"name": f"Reader {seed}"})["id"]
+    first = draw.randint(1, ISSUES - 12)
+    return sum(
+        subscribe(reader, 12, at, draw.randint(1, 9_000_000), draw.randint(1507, 140_000))
+        for at in [first, first + 12]
+    )
+
+
+def add_shop(seed):
+    """Returns what the shop should bring in. It always returns a quarter, but stops reporting."""
+    shop = call("POST", "/accounts", {"name": f"Shop {seed}", "role": "shop"})["id"]
+    price = {"amount": 5, "currency": "USD"}
+    for issue in range(1, ISSUES + 1):
+        body = {"shop_id": shop, "issue": issue, "copies": 40, "price": price}
+        delivery = call("POST", "/deliveries", body)["id"]
+        if issue <= SHIPPED - 3:
+            call("PUT", f"/deliveries/{delivery}/report", {"sold": 30, "returned": 10})
+    return SHIPPED * 30 * 5
+
+
+def enter_the_largest():
+    """Returns the worth of the subscription. The rest is for issue 1, and nets ten million."""
+    reader = call("POST", "/readers", {"name": "ن" * 200, "address": "ن" * 1000})["id"]
+    most = {"amount": 10**12, "currency": "LBP", "rate": 100_000}
+    for kind in ["advertisement", "cost"]:
+        call("POST", "/entries", {"kind": kind, "issue": 1, "description": "x" * 200, "paid": most})
+    shop = call("POST", "/accounts", {"name": "Wholesaler", "role": "shop"})["id"]
+    price = {"amount": 10**10, "currency": "LBP", "rate": 10**9}
+    body = {"shop_id": shop, "issue": 1, "copies": 10**6, "price": price}
+    delivery = call("POST", "/deliveries", body)["id"]
+    call("PUT", f"/deliveries/{delivery}/report", {"sold": 10**6, "returned": 0})
+    return subscribe(reader, 240, 10**6, 10**12, 100_000)
+
+
+def timed(name, work):
+    began = time.monotonic()
+    result = work()
+    print(f"{name}: {time.monotonic() - began:.2f} s")
+    return result
+
+
+def main():
+    for port in PORTS:
+        start(port)
+    for number in range(1, ISSUES + 1):
+        call("POST", "/issues", {"number": number, "title": f"No. {number}"})
+        if number <= SHIPPED:
+            call("POST", f"/issues/{number}/shipment", {})
+
+    with ThreadPoolExecutor(4) as clerks:
+        received = timed("subscriptions", lambda: sum(clerks.map(add_reader, range(READERS))))
+        newsstand = timed("deliveries", lambda: sum(clerks.map(add_shop, range(SHOPS))))
+    received += enter_the_largest()
+
+    stop_all()
+    for port in PORTS:
+        start(port)
+
+    owed = timed("owed", lambda: call("GET", "/reports/owed"))
+    readers = timed("owed by reader", lambda: list(every_page("/reports/owed/readers")))
+    issues = timed("profit", lambda: list(every_page("/reports/profit")))
+    renewals = timed("renewals", lambda: call("GET", "/reports/renewals"))
+    assert owed["received"] == received == owed["earned"] + owed["unearned"]
+    assert sum(reader["unearned"] for reader in readers) == owed["unearned"]
+    assert sum(reader["copies_owed"] for reader in readers) == owed["copies_owed"]
+    assert sum(issue["subscriptions"] for issue in issues) == owed["earned"]
+    assert sum(issue["profit"] for issue in issues) == owed["earned"] + newsstand + 10**7
+    assert 0 < renewals["renewed"] < renewals["due"]
+
+
+try:
+    main()
+finally:
+    stop_all()
