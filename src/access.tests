@@ -9,11 +9,11 @@ with scenarios, Keys, keys.KeyChecks = scene.fake_keys()
 // A magazine with a little of everything, so that each route has something to work on.
 fn with_magazine(test_scene: fn()) {
   with_server(() => {
-    scene.add_issues(1, 3)
+    for _ in 0..3 { _ = publisher().post("/issues", `{"title":"An issue"}`) }
     _ = scene.subscribe(scene.add_reader("Nour Haddad"), 2, scene.pounds("900000", "90000"))
     _ = scene.enter("cost", 1, dollars("400"))
     scene.ship(1)
-    scene.ship(2)
+    _ = publisher().post("/issues/2/shipment", `{"shipped_on":"2027-03-01"}`)
     test_scene()
   })
 }

@@ -28,20 +28,21 @@ pub fn find(staff: Staff<Text>, edit tx: Tx, number: Int) -> Issue {
   error.found(tx.find<Issue>(access.issues(staff), number))
 }
 
-data NewIssue is Json { number: IssueNumber, title: Name }
+data NewIssue is Json { number: IssueNumber? = none, title: Name }
 
 // The first issue may have any number, since the magazine is older than these books.
 fn add_issue(staff: Staff<Text>, edit tx: Tx, new: NewIssue) -> Created<Issue> {
   issues = access.issues(staff)
   latest = tx.one<Int>("select number from {issues} order by number desc limit 1")
-  if latest is some(number) and new.number - 1 != number {
-    fail error.conflict("The next issue is number {number + 1}.", code: "not_next_issue")
+  number = if latest is some(last) { last + 1 } else { new.number else 1 }
+  if new.number is some(given) and given != number {
+    fail error.conflict("The next issue is number {number}.", code: "not_next_issue")
   }
 
   Created(
     row.required(
       tx.execute_one<Issue>(
-        "insert into {issues} (number, title) values ({new.number}, {new.title}) returning *"
+        "insert into {issues} (number, title) values ({number}, {new.title}) returning *"
       )
     )
   )

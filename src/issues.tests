@@ -15,10 +15,14 @@ test "the first issue has any number, and each later one has the next" {
       expect refused.text_at("code") == "not_next_issue"
     }
 
-    add_issues(48, 48)
+    expect staff.post("/issues", `{"title":"Summer"}`).int_at("number") == 48
     expect staff.patch("/issues/48", `{"title":"صيف"}`).status() == 200
     expect staff.get("/issues").text_at("items.1.title") == "صيف"
   })
+}
+
+test "the first issue is number 1, unless staff say otherwise" {
+  with_server(() => expect publisher().post("/issues", `{"title":"Pilot"}`).int_at("number") == 1)
 }
 
 test "issues ship once, in order, and not in the future" {
