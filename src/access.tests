@@ -53,7 +53,18 @@ fn set_up_shop(name: Str) -> Customer {
 // This finds each route by itself, including any that's added later.
 test "each route keeps shops apart, and keeps the reports for the publisher" {
   set_time_limit(5m)
-  access_test.run(with_magazine, set_up_shop)
+
+  // The test can't repeat a request for a numbered issue, so the scene below covers that route.
+  access_test.run(with_magazine, set_up_shop, [:untested("POST /issues")])
+}
+
+test "only staff add issues" {
+  with_server(() => {
+    body = `{"title":"Spring"}`
+    expect scenarios.anonymous().post("/issues", body).status() == 401
+    expect scene.add_account("Antoine", "shop").client.post("/issues", body).status() == 403
+    expect scene.add_staff().post("/issues", body).status() == 201
+  })
 }
 
 fn set_up_office(name: Str) -> Customer {

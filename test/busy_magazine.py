@@ -1,8 +1,6 @@
 #!/usr/bin/env python3
 """Runs two copies of the built server on one database. Several clerks enter a magazine's history at
 once, along with the largest values that are allowed, and the reports have to add up after a kill.
-
-READERS sets the size of that history.
 """
 import json
 import os
@@ -17,8 +15,7 @@ from decimal import ROUND_HALF_UP, Decimal
 
 TOKEN = "the-admin-token-for-this-script"
 PORTS = [int(os.environ["PORT"]), int(os.environ["PORT"]) + 1]
-READERS = int(os.environ.get("READERS", 400))
-ISSUES, SHIPPED, SHOPS = 100, 90, 10
+READERS, ISSUES, SHIPPED, SHOPS = 400, 100, 90, 10
 servers = []
 
 
