@@ -41,3 +41,12 @@ test "an entry can be voided, but its rate can't be changed" {
     expect publisher().get("/entries").json_at("items.0.is_void") == "true"
   })
 }
+
+test "a day that the database can't hold is refused, and isn't a server error" {
+  with_server(() => {
+    add_issues(1, 1)
+    entry = json.object().text("kind", "cost").int("issue", 1).text("description", "Paper")
+    body = entry.raw("paid", dollars("5")).text("paid_on", "0000-01-01").finish()
+    expect publisher().post("/entries", body).status() == 400
+  })
+}
