@@ -18,3 +18,28 @@
 5. No shop is counted as selling or returning more copies than it was sent.
 6. A shop sees and reports only its own copies, and only the publisher sees the reports.
 7. A request that's sent again under the same idempotency key isn't counted twice.
+
+## Other rules
+- Issues are numbered one after another, from any first number, and ship in that order.
+- Only the latest shipment can be undone, and only while no shop has a report on that issue.
+- No payment or shipment may be dated in the future. A payment's date doesn't affect any report.
+- A subscription starts with the next issue to ship, or after the reader's last if that's later.
+- Staff may choose another start, back to the first issue in the books. A share of an issue that has
+  shipped is earned at once, and an overlap with another subscription is a second copy.
+- A subscription's odd cents go to its last issues. It may be free, and then still owes copies.
+- Voiding a subscription doesn't move the reader's later ones.
+- A reader is due to renew when their last issue ships, so the latest issue's rate can still rise.
+- Every cost belongs to an issue, so overheads go to the one in preparation. A cost counts at once,
+  and an issue shows a loss until it ships.
+- An advertisement is entered when it's paid for, and is earned when its issue ships.
+- Late entries, voids and reports change the profit of issues that have shipped. No period is closed.
+- A shop has one delivery of each issue. Staff change it to send more copies, until the shop reports.
+- A delivery's price can be changed at any time. One in pounds carries the rate that's expected, and
+  staff replace that with the rate obtained when the shop pays.
+- A report's sales and returns add up to the copies sent. Lost copies that aren't paid for are returns.
+- A shop can repeat its report, but can't change it until staff withdraw it.
+- A shop's history is its reports on the latest six issues that it has reported on, added together.
+  So each new report can move the estimates of other issues. Half a copy counts as returned.
+- A subscription has at most 240 issues, and a delivery a million copies. A payment or a delivery
+  is worth at most ten million dollars. Amounts and rates have at most two decimal places.
+- ADMIN_TOKEN always signs in as account 1. To revoke it, change the setting.
