@@ -22,7 +22,7 @@ type Action =
   | advertise(Issue, Cash)
   | spend(Issue, Cash)
   | deliver(shop: Either, issue: Issue, copies: Few, price: Cash)
-  | report_oldest(returned: u8)
+  | report_oldest(shop: Either, returned: u8)
   | ship
   | crash
 
@@ -121,8 +121,9 @@ fn Books.act(edit self, action: Action, readers: [Int], shops: [Int]) {
         @deliveries.push(Delivery { id: reply.int_at("id"), shop, issue, copies, price })
       }
     }
-    :report_oldest(drawn) => {
-      edit delivery = @deliveries.first_where(other => other.returned is none) else return
+    :report_oldest(shop, drawn) => {
+      edit delivery =
+        @deliveries.first_where(other => other.shop == shop and other.returned is none) else return
       returned = drawn % (delivery.copies + 1)
       reply = scene.report(publisher(), delivery.id, delivery.copies - returned, returned)
       expect reply.status() == if delivery.issue <= @shipped { 200 } else { 409 }
@@ -172,6 +173,18 @@ fn Books.expect_reports(self) {
   })
 }
 
+// Generated steps seldom get as far as two shops with reports and estimates, so each history starts
+// close to that.
+const opening: List<Action> = [
+  :deliver(0, 1, 7, :dollars(5)),
+  :deliver(1, 1, 6, :dollars(4)),
+  :deliver(0, 2, 5, :pounds(450, 89_500)),
+  :deliver(1, 2, 7, :dollars(4)),
+  :subscribe(0, 2, :dollars(25)),
+  :ship,
+  :ship,
+]
+
 test "the reports agree with a plain model after each step" (actions: Actions) {
   set_time_limit(5m)
   with_server(() => {
@@ -179,7 +192,7 @@ test "the reports agree with a plain model after each step" (actions: Actions) {
     readers = ["Nour", "Karim"].map(name => scene.add_reader(name))
     shops = ["Antoine", "Halabi"].map(name => scene.add_account(name, "shop").id)
     var books = Books {}
-    for action in actions {
+    for action in opening + actions {
       books.act(action, readers, shops)
       books.expect_reports()
     }
