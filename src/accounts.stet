@@ -14,10 +14,12 @@ pub fn add_routes(edit router: http.Router<Text>) {
   router.change("POST /accounts", add_account)
   router.read("GET /accounts", list_accounts)
   router.read("GET /shops", list_shops)
-
-  // A token is never stored, so a retry can't be sent the same one. It gets a new one.
-  router.change("POST /accounts/:id/token", replace_token, key: :ignored)
   router.change("DELETE /accounts/:id/token", revoke_token)
+}
+
+// A token is never stored, so a retry can't be sent the same one. It gets a new one.
+pub fn add_token_route(edit router: http.Router<Text>) {
+  router.change("POST /accounts/:id/token", replace_token, key: :ignored)
 }
 
 data NewAccount is Json { name: Name, role: Role }

@@ -8,6 +8,7 @@ import system
 import server/config
 import server/db { Db }
 import server/http
+import server/verbs
 import ./access { Role }
 import ./accounts
 import ./database
@@ -21,6 +22,16 @@ import ./renewals
 import ./subscriptions
 
 fn add_routes(edit router: http.Router<Text>) {
+  add_routes_that_count_retries_once(edit router)
+  accounts.add_token_route(edit router)
+}
+
+// New routes go here.
+fn add_routes_that_count_retries_once(edit router: http.Router<Text>) {
+  claim before verbs.Verbs.change(_, _, _, key) { key is not :ignored }
+  claim http.Router.ignore_idempotency_keys never called
+  claim verbs.Verbs.write never called  // It doesn't look at the idempotency key.
+
   accounts.add_routes(edit router)
   issues.add_routes(edit router)
   readers.add_routes(edit router)
