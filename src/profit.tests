@@ -73,3 +73,47 @@ test "an estimate goes by the shop's latest six reports" {
     expect figures(8, ["shops.0.returned"]) == ["20"]
   })
 }
+
+// The deliveries are entered in one order and reported in another, and neither is the issues' own.
+// Each returns a different power of two, so the estimate shows just which of them were counted.
+test "the six reports that count are those on the latest issues, in whatever order they came" {
+  with_server(() => {
+    add_issues(1, 9)
+    for number in 1..=9 { ship(number) }
+    (shop, new) = (add_account("Antoine", "shop"), add_account("Halabi", "shop"))
+    var ids = Map<Int, Int>()
+    for number in [8, 7, 3, 6, 5, 4, 2, 1] {
+      ids[number] = deliver(shop.id, number, 1000, dollars("5")).int_at("id")
+    }
+
+    for number in [7, 8, 4, 1, 6, 5, 2, 3] {
+      returned = 1 << number
+      expect scene.report(shop.client, ids[number], 1000 - returned, returned).status() == 200
+    }
+
+    for each_shop in [shop.id, new.id] { _ = deliver(each_shop, 9, 6000, dollars("5")) }
+    estimates = ["shops.0.returned", "shops.1.returned"]
+    expect figures(9, estimates) == ["504", "504"]  // issues 3 to 8
+
+    // An issue with no report leaves room for an earlier one.
+    expect publisher().delete("/deliveries/{ids[7]}/report").status() == 204
+    expect figures(9, estimates) == ["380", "380"]  // issues 2 to 6, and 8
+  })
+}
+
+test "each shop has six reports of its own, and a new shop goes by all of those together" {
+  with_server(() => {
+    add_issues(1, 8)
+    for number in 1..=8 { ship(number) }
+    shops = ["Antoine", "Halabi", "Orientale"].map(name => add_account(name, "shop").id)
+    _ = scene.report(publisher(), deliver(shops[0], 1, 400, dollars("5")).int_at("id"), 100, 300)
+    for number in 2..=7 {
+      id = deliver(shops[1], number, 100, dollars("5")).int_at("id")
+      _ = scene.report(publisher(), id, 90, 10)
+    }
+
+    for shop in shops { _ = deliver(shop, 8, 100, dollars("5")) }
+    expect figures(8, ["shops.0.returned", "shops.1.returned", "shops.2.returned"])
+      == ["75", "10", "36"]
+  })
+}
