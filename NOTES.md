@@ -7,6 +7,8 @@
 - **Which currency are the books in?** The spec says "to the cent", so they're in US dollars.
 - **What counts as a renewal?** We took it to be a later subscription that leaves the reader with no
   issue missed. A reader who returns after a gap is counted apart.
+- **Is a reader due when a second copy ends, and the first goes on?** We count them as due, so a
+  dropped second copy lowers the renewal rate. They've missed no issue, so they can't have come back.
 - **What is a new shop expected to return?** It has no history, so we use the other shops'. Before
   any shop has reported, we assume half.
 
@@ -28,7 +30,8 @@
   shipped is earned at once, and an overlap with another subscription is a second copy.
 - A subscription's odd cents go to its last issues. It may be free, and then still owes copies.
 - Voiding a subscription doesn't move the reader's later ones.
-- A reader is due to renew when their last issue ships, so the latest issue's rate can still rise.
+- A reader is due to renew when a subscription's last issue ships, so the latest issue's rate can
+  still rise. Copies that end together are due once. A renewal has to start later and end later.
 - Every cost belongs to an issue, so overheads go to the one in preparation. A cost counts at once,
   and an issue shows a loss until it ships.
 - An advertisement is entered when it's paid for, and is earned when its issue ships.

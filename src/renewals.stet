@@ -33,17 +33,19 @@ fn show(publisher: Publisher, edit tx: Tx) -> Renewals {
   subscriptions = access.subscriptions(publisher.staff).where("not is_void")
 
   // A reader with several copies that end together is due once. A sequel has to start later as well
-  // as end later, or a second copy that was bought for longer would pass for a renewal.
+  // as end later, or a second copy that was bought for longer would pass for a renewal. But any
+  // subscription that ends later can keep the reader from missing an issue.
   endings = tx.all<Ending>("""
     select last_issue, count(*) as due,
       count(*) filter (where sequel_from <= last_issue + 1) as renewed,
-      count(*) filter (where sequel_from > last_issue + 1) as came_back
+      count(*) filter (where later_from > last_issue + 1) as came_back
     from (
-      select ended.last_issue, min(sequel.first_issue) as sequel_from
+      select ended.last_issue, min(later.first_issue) as later_from,
+        min(later.first_issue) filter (where later.first_issue > ended.first_issue) as sequel_from
       from {subscriptions} ended
       join {access.issues(publisher.staff)} on issue.number = ended.last_issue
-      left join {subscriptions} sequel on sequel.reader_id = ended.reader_id
-        and sequel.first_issue > ended.first_issue and sequel.last_issue > ended.last_issue
+      left join {subscriptions} later
+        on later.reader_id = ended.reader_id and later.last_issue > ended.last_issue
       where issue.shipped_on is not null
       group by ended.reader_id, ended.last_issue) ending
     group by last_issue

@@ -50,3 +50,32 @@ test "a second copy isn't a renewal, and nor is a void subscription" {
     expect overall() == ["2", "0", "0", "0.0"]
   })
 }
+
+test "a second copy that starts later isn't a renewal unless it ends later too" {
+  second_copy = each((2, 3), (2, 6), (6, 6))
+  with_server(() => {
+    add_issues(1, 6)
+    _ = reader_of([(1, 6), second_copy])
+    for number in 1..=6 { ship(number) }
+    expect overall()[1..] == ["0", "0", "0.0"]
+  })
+}
+
+test "a reader who has missed no issue hasn't come back" {
+  with_server(() => {
+    add_issues(1, 6)
+    _ = reader_of([(1, 6), (2, 3), (7, 10)])
+    for number in 1..=6 { ship(number) }
+    expect overall() == ["2", "1", "0", "50.0"]
+  })
+}
+
+test "a reader who had two copies comes back once, after the longer one" {
+  with_server(() => {
+    add_issues(1, 4)
+    _ = reader_of([(1, 1), (1, 4), (7, 8)])
+    for number in 1..=4 { ship(number) }
+    expect overall() == ["2", "0", "1", "0.0"]
+    expect publisher().get("/reports/renewals").int_at("issues.1.came_back") == 1
+  })
+}
