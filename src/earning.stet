@@ -16,6 +16,9 @@ pub fn spread(paid: Value, issues: Term) -> List<Usd> {
     paid.units / issues <= share.units <= paid.units / issues + 1
   }
 
+  // The odd cents go to the last issues.
+  claim every at in 1..issues { result[at - 1] <= result[at] }
+
   // However many issues have shipped, they've earned no more than their exact part.
   claim every shipped in 0..=issues {
     result[..shipped].sum(share => share.units) * issues <= paid.units * shipped
@@ -123,6 +126,17 @@ pub fn statement(is_shipped: Bool, paid: Payments, sales: [Sale]) -> Statement {
   // No payment is lost or counted twice.
   claim result.subscriptions + result.advertising + result.unearned
     == paid.subscriptions + paid.advertising
+
+  claim if is_shipped {
+    result.estimated.units
+      == sales.sum(sale => if sale.basis == :reported { 0 } else { sale.usd.units })
+  }
+
+  // No guess is passed off as confirmed: what isn't marked as estimated is what shops reported.
+  claim if is_shipped {
+    result.newsstand.units - result.estimated.units
+      == sales.sum(sale => if sale.basis == :reported { sale.usd.units } else { 0 })
+  }
 
   // Once every shop has reported, nothing is a guess.
   claim if sales.all(sale => sale.basis == :reported) { result.estimated == 0 }

@@ -58,6 +58,13 @@ pub fn Money.value(self, count: Copies = 1) -> Value? {
   Value.of(Usd.units(cents))
 }
 
+// A delivery is only accepted if all of its copies have a value, so those that are sold have one
+// too.
+pub proof fn fewer_copies_have_a_value(price: Money, sent: Copies, sold: Copies) {
+  require sold <= sent
+  claim if price.value(sent) is some(most) { price.value(sold) is some(usd) and usd <= most }
+}
+
 // Whether `whole` is the whole number that's nearest to the fraction, or the larger of two that
 // are.
 pub spec fn is_nearest(whole: Int, numerator: Int, denominator: Int) -> Bool {

@@ -61,6 +61,35 @@ fn work_out(staff: Staff<Text>, edit tx: Tx, issue: Issue, histories: Histories)
 }
 
 fn Delivered.sale(self, histories: Histories) -> Sale {
+  // Each copy that was sent is counted once, as sold or as returned.
+  claim result.shop_id == @shop_id and result.copies == @copies
+  claim result.sold >= 0 and result.returned >= 0 and result.sold + result.returned == @copies
+
+  // Once the shop has reported, no history makes any difference.
+  claim (result.basis == :reported) == (@returned is not none)
+  claim if @returned is some(real) { result.returned == real }
+
+  // Until then, the estimate goes by this shop's own history, or else by that of all the shops.
+  claim if @returned is none and histories.by_shop.get(@shop_id) is some(own) {
+    result.basis == :shop_history
+      and money.is_nearest(result.returned, @copies * own.returned, own.copies)
+  }
+
+  claim if @returned is none and not histories.by_shop.has(@shop_id) {
+    match histories.together {
+      some(all) => result.basis == :other_shops
+        and money.is_nearest(result.returned, @copies * all.returned, all.copies)
+      none => result.basis == :no_history and money.is_nearest(result.returned, @copies, 2)
+    }
+  }
+
+  // Just the copies that were sold are paid for, at the delivery's own price and rate.
+  claim match @price.rate {
+    none => result.usd.units == result.sold * @price.amount.units
+    some(rate) =>
+      money.is_nearest(result.usd.units, result.sold * @price.amount.units * 100, rate.units)
+  }
+
   unsold = returns.count(@copies, @returned, histories.by_shop.get(@shop_id), histories.together)
   sold = @copies - unsold.copies
   usd = @price.value(sold)
