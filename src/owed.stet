@@ -34,13 +34,21 @@ fn show_totals(publisher: Publisher, edit tx: Tx) -> Totals {
     order by promised.issue
     """)
 
-  issues = promises.filter(promise => not promise.is_shipped).map(promise => OwedIssue {
+  Totals { received, balance: Flat(earning.balance(promises)), issues: owed_issues(promises) }
+}
+
+fn owed_issues(promises: [Promise]) -> List<OwedIssue> {
+  // The lines add up to what `earning.balance` gives as unearned, and as copies owed.
+  claim result.sum(owed => owed.unearned.units)
+    == promises.sum(promise => if promise.is_shipped { 0 } else { promise.usd.units })
+  claim result.sum(owed => owed.copies_owed)
+    == promises.sum(promise => if promise.is_shipped { 0 } else { promise.copies })
+
+  promises.filter(promise => not promise.is_shipped).map(promise => OwedIssue {
     issue: promise.issue,
     copies_owed: promise.copies,
     unearned: promise.usd,
   })
-
-  Totals { received, balance: Flat(earning.balance(promises)), issues }
 }
 
 data OwedReader is Json, Row { reader_id: Int, name: Text, copies_owed: Int, unearned: Usd }

@@ -92,12 +92,28 @@ fn starting_issue(staff: Staff<Text>, edit tx: Tx, new: NewSubscription) -> Int 
     return chosen
   }
 
-  next_to_ship = if so_far.last_shipped is some(last) { last + 1 } else { first }
   paid_through = tx.one<Int>("""
     select last_issue from {access.subscriptions(staff)}
     where reader_id = {new.reader_id} and not is_void
     order by last_issue desc limit 1
     """)
+  usual_start(first, so_far.last_shipped, paid_through)
+}
+
+fn usual_start(first_in_books: Int, last_shipped: Int?, paid_through: Int?) -> Int {
+  require if last_shipped is some(last) { last >= first_in_books }
+
+  // The reader isn't sold an issue that will never ship, has shipped, or is already theirs.
+  claim result >= first_in_books
+  claim if last_shipped is some(last) { result > last }
+  claim if paid_through is some(last) { result > last }
+
+  // Nor do they miss one that they could have had.
+  claim result == first_in_books
+    or (last_shipped is some(shipped) and result == shipped + 1)
+    or (paid_through is some(paid) and result == paid + 1)
+
+  next_to_ship = if last_shipped is some(last) { last + 1 } else { first_in_books }
   if paid_through is some(last) { max(next_to_ship, last + 1) } else { next_to_ship }
 }
 
