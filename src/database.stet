@@ -138,5 +138,17 @@ pub Migrations is db.Schema {
       message: "Only an issue that has shipped can have shops' reports.",
     ),
     db.step("index_shares", "create index share_by_issue on share (issue) include (usd)"),
+    // The primary key keeps an issue from having two, so with this count each has exactly one.
+    db_rules.always(
+      "one_share_for_each_issue",
+      "subscription",
+      """
+        (select count(*) = case when subscription.is_void then 0
+              else subscription.last_issue - subscription.first_issue + 1 end
+            and count(*) filter (
+              where share.issue not between subscription.first_issue and subscription.last_issue) = 0
+          from share where share.subscription_id = subscription.id)
+        """,
+    ),
   ]
 }
