@@ -150,5 +150,15 @@ pub Migrations is db.Schema {
           from share where share.subscription_id = subscription.id)
         """,
     ),
+    // A report has to be withdrawn before it or its copies change, or its delivery is removed.
+    db_rules.on_update(
+      "report_is_final",
+      "delivery",
+      """
+        old.returned is null or new.returned is null
+          or (new.copies = old.copies and new.returned = old.returned)
+        """,
+    ),
+    db_rules.on_delete("report_is_kept", "delivery", "old.returned is null"),
   ]
 }

@@ -8,13 +8,18 @@ import ./scene { dollars, pounds, with_server }
 with scenarios, Keys, keys.KeyChecks = scene.fake_keys()
 
 // Issue 1 has shipped, and 2 and 3 haven't. Subscription 1 is $100 for all three, and 2 is free.
+// There's one cost, and a shop has 40 copies each of issues 1 and 2, and has reported on the first.
 fn with_books(test_scene: fn()) {
   with_server(() => {
     scene.add_issues(1, 3)
     reader = scene.add_reader("Nour")
     _ = scene.subscribe(reader, 3, pounds("8950000", "89500"), 1)
     _ = scene.subscribe(reader, 3, dollars("0"), 1)
+    _ = scene.enter("cost", 1, pounds("8950000", "89500"))
     scene.ship(1)
+    shop = scene.add_account("Antoine", "shop")
+    for issue in 1..=2 { _ = scene.deliver(shop.id, issue, 40, dollars("5")) }
+    _ = scene.report(shop.client, 1, 30, 10)
     test_scene()
   })
 }
@@ -54,5 +59,62 @@ test "a subscription has one share for each of its issues, and no other" {
     twice = outcome("insert into share (subscription_id, issue, usd) values (1, 3, 0)")
     expect twice.contains("share_pkey")
     expect outcome("update share set issue = issue") == "saved"
+  })
+}
+
+test "no cent of a subscription is lost or made up" {
+  with_books(() => {
+    outcomes = [
+      outcome("update share set usd = usd - 0.01 where subscription_id = 1 and issue = 1"),
+      outcome("update share set usd = 0.01 where subscription_id = 2 and issue = 1"),
+    ]
+    for refusal in outcomes { expect refusal.contains("shares_add_up") }
+  })
+}
+
+// Each update leaves a value that agrees with its amount and rate, so only the change is wrong.
+test "a payment's value agrees with its amount and rate, and none of them changes" {
+  with_books(() => {
+    expect outcome("update subscription set amount = amount + 1 where id = 1")
+      .contains("receipt_is_final")
+    expect outcome("update subscription set rate = rate + 1 where id = 1")
+      .contains("receipt_is_final")
+    expect outcome("update entry set amount = amount + 1").contains("entry_is_final")
+    expect outcome("update entry set rate = rate + 1").contains("entry_is_final")
+    expect outcome("""
+      insert into subscription
+        (reader_id, first_issue, last_issue, amount, currency, rate, paid_on, usd, is_void)
+      values (1, 1, 1, 8950000, 'LBP', 89500, '2027-03-01', 100.01, true)
+      """)
+      .contains("subscription_check")
+    expect outcome("""
+      insert into entry (kind, issue, description, amount, currency, paid_on, usd)
+      values ('cost', 1, 'Paper', 100, 'USD', '2027-03-01', 99.99)
+      """)
+      .contains("entry_check")
+  })
+}
+
+test "returns are for an issue that has shipped, and within the copies that were sent" {
+  with_books(() => {
+    expect outcome("update delivery set returned = 5 where issue = 2").contains("has shipped")
+    scene.ship(2)
+    for returned in [-1, 41] {
+      refusal = outcome("update delivery set returned = {returned} where issue = 2")
+      expect refusal.contains("delivery_check")
+    }
+
+    expect outcome("update delivery set returned = 40 where issue = 2") == "saved"
+  })
+}
+
+test "a report can't be changed or removed until it's withdrawn" {
+  with_books(() => {
+    expect outcome("update delivery set returned = 11 where issue = 1").contains("report_is_final")
+    expect outcome("update delivery set copies = 39 where issue = 1").contains("report_is_final")
+    expect outcome("delete from delivery where issue = 1").contains("report_is_kept")
+    expect outcome("update delivery set amount = 6 where issue = 1") == "saved"
+    expect outcome("update delivery set returned = null where issue = 1") == "saved"
+    expect outcome("delete from delivery where issue = 1") == "saved"
   })
 }
