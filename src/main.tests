@@ -1,29 +1,46 @@
 // Runs generated histories on the server and on a plain model of the books, which is written from
 // SPEC.md and README.md, counts in cents, and calls none of the server's code.
+import json
 import keys
 import server/scenarios { Reply, kill, start }
 import ./scene { publisher, with_server }
 
 with scenarios, Keys, keys.KeyChecks = scene.fake_keys()
 
-const issue_count = 4
+// This is enough for a shop to have more reports than its history holds.
+const issue_count = 10
 
 type Issue = Int where 1 <= it <= issue_count
-type Either = Int where 0 <= it <= 1  // There are two readers and two shops.
+type Start = Int where 0 <= it <= issue_count + 1  // Issue 0 is before the books begin.
+type Reader = Int where 0 <= it <= 1
+type Shop = Int where 0 <= it <= 2
 type Few = Int where 1 <= it <= 7
+
+// At any price below, these are worth under ten million dollars.
+type Sent = Int where 1 <= it <= 200
+
+// Chooses one of the rows that there are so far, counting back from the newest.
+type Pick = u8
 
 // An amount is whole dollars, or thousands of pounds.
 type Cash = dollars(u8) | pounds(thousands: u16, rate: Rate)
 type Rate = Int where 1507 <= it <= 140_000
 
 type Action =
-  | subscribe(reader: Either, issues: Few, paid: Cash)
-  | void_oldest
+  | subscribe(reader: Reader, issues: Few, paid: Cash)
+  | subscribe_from(reader: Reader, first: Start, issues: Few, paid: Cash)
+  | void_subscription(Pick)
   | advertise(Issue, Cash)
   | spend(Issue, Cash)
-  | deliver(shop: Either, issue: Issue, copies: Few, price: Cash)
-  | report_oldest(shop: Either, returned: u8)
+  | void_entry(Pick)
+  | deliver(shop: Shop, issue: Issue, copies: Sent, price: Cash)
+  | change_delivery(Pick, copies: Sent?, price: Cash)
+  | remove_delivery(Pick)
+  | report(Pick, returned: u16)
+  | report_oldest(shop: Shop, returned: u16)
+  | withdraw_report(Pick)
   | ship
+  | undo_shipment
   | crash
 
 type Actions = List<Action> where it.size <= 20
@@ -51,6 +68,7 @@ fn Cash.json(self) -> Text {
 }
 
 data Subscription { id: Int, reader: Int, first: Int, last: Int, cents: Int }
+data Entry { id: Int, kind: Text, issue: Int, cents: Int }
 data Delivery { id: Int, shop: Int, issue: Int, copies: Int, price: Cash, returned: Int? = none }
 
 // Deals the cents out one at a time, from the last issue backward.
@@ -65,8 +83,7 @@ data Books {
   shop_ids: List<Int>,
   shipped: Int = 0,
   subscriptions: List<Subscription> = [],
-  advertising: Map<Int, Int> = Map(),
-  costs: Map<Int, Int> = Map(),
+  entries: List<Entry> = [],
   deliveries: List<Delivery> = [],
 }
 
@@ -100,34 +117,60 @@ fn Books.holds(self, reader: Int, issue: Int) -> Bool {
   @subscriptions.any(paid => paid.reader == reader and paid.first <= issue <= paid.last)
 }
 
+fn Books.entered(self, kind: Str, issue: Int) -> Int {
+  @entries.filter(entry => entry.kind == kind and entry.issue == issue).sum(entry => entry.cents)
+}
+
+fn Books.subscribe(edit self, reader: Int, chosen: Int?, issues: Int, paid: Cash) {
+  reply = scene.subscribe(@reader_ids[reader], issues, paid.json(), chosen)
+  var usual = @shipped + 1
+  for held in @subscriptions {
+    if held.reader == reader { usual = max(usual, held.last + 1) }
+  }
+
+  first = chosen else usual
+  if first < 1 {
+    expect reply.status() == 409
+    return
+  }
+
+  expect reply.int_at("first_issue") == first
+  (id, last) = (reply.int_at("id"), first + issues - 1)
+  @subscriptions.push(Subscription { id, reader, first, last, cents: paid.cents() })
+}
+
+fn Books.enter(edit self, kind: Str, issue: Int, paid: Cash) {
+  reply = scene.enter(kind, issue, paid.json())
+  expect reply.status() == 201
+  @entries.push(Entry { id: reply.int_at("id"), kind, issue, cents: paid.cents() })
+}
+
+fn Books.report(edit self, at: Int, drawn: Int) {
+  edit delivery = @deliveries[at]
+  returned = drawn % (delivery.copies + 1)
+  is_allowed = delivery.issue <= @shipped and (delivery.returned else returned) == returned
+  reply = scene.report(publisher(), delivery.id, delivery.copies - returned, returned)
+  expect reply.status() == if is_allowed { 200 } else { 409 }
+  if is_allowed { delivery.returned = returned }
+}
+
+fn position(pick: Pick, rows: Int) -> Int? {
+  if rows == 0 { none } else { rows - 1 - pick % rows }
+}
+
 fn Books.act(edit self, action: Action) {
   match action {
-    :subscribe(reader, issues, paid) => {
-      id = scene.subscribe(@reader_ids[reader], issues, paid.json()).int_at("id")
-      var first = @shipped + 1
-      for held in @subscriptions {
-        if held.reader == reader { first = max(first, held.last + 1) }
-      }
-
-      @subscriptions.push(Subscription {
-        id,
-        reader,
-        first,
-        last: first + issues - 1,
-        cents: paid.cents(),
-      })
-    }
-    :void_oldest => if not @subscriptions.is_empty() {
-      id = @subscriptions.remove(0).id
+    :subscribe(reader, issues, paid) => @subscribe(reader, none, issues, paid)
+    :subscribe_from(reader, first, issues, paid) => @subscribe(reader, first, issues, paid)
+    :void_subscription(pick) => {
+      id = @subscriptions.remove(position(pick, @subscriptions.size) else return).id
       expect publisher().post("/subscriptions/{id}/void", "").status() == 204
     }
-    :advertise(issue, paid) => {
-      expect scene.enter("advertisement", issue, paid.json()).status() == 201
-      @advertising.get_or_insert(issue, 0) += paid.cents()
-    }
-    :spend(issue, paid) => {
-      expect scene.enter("cost", issue, paid.json()).status() == 201
-      @costs.get_or_insert(issue, 0) += paid.cents()
+    :advertise(issue, paid) => @enter("advertisement", issue, paid)
+    :spend(issue, paid) => @enter("cost", issue, paid)
+    :void_entry(pick) => {
+      id = @entries.remove(position(pick, @entries.size) else return).id
+      expect publisher().post("/entries/{id}/void", "").status() == 204
     }
     :deliver(shop, issue, copies, price) => {
       reply = scene.deliver(@shop_ids[shop], issue, copies, price.json())
@@ -137,17 +180,42 @@ fn Books.act(edit self, action: Action) {
         @deliveries.push(Delivery { id: reply.int_at("id"), shop, issue, copies, price })
       }
     }
+    :change_delivery(pick, new_copies, price) => {
+      at = position(pick, @deliveries.size) else return
+      edit delivery = @deliveries[at]
+      copies = new_copies else delivery.copies
+      is_allowed = delivery.returned is none or copies == delivery.copies
+      terms = json.object().int("copies", copies).raw("price", price.json()).finish()
+      reply = publisher().put("/deliveries/{delivery.id}", terms)
+      expect reply.status() == if is_allowed { 200 } else { 409 }
+      if is_allowed { delivery = Delivery { ..delivery, copies, price } }
+    }
+    :remove_delivery(pick) => {
+      at = position(pick, @deliveries.size) else return
+      is_allowed = @deliveries[at].returned is none
+      reply = publisher().delete("/deliveries/{@deliveries[at].id}")
+      expect reply.status() == if is_allowed { 204 } else { 409 }
+      if is_allowed { _ = @deliveries.remove(at) }
+    }
+    :report(pick, drawn) => @report(position(pick, @deliveries.size) else return, drawn)
     :report_oldest(shop, drawn) => {
-      edit delivery =
-        @deliveries.first_where(other => other.shop == shop and other.returned is none) else return
-      returned = drawn % (delivery.copies + 1)
-      reply = scene.report(publisher(), delivery.id, delivery.copies - returned, returned)
-      expect reply.status() == if delivery.issue <= @shipped { 200 } else { 409 }
-      if delivery.issue <= @shipped { delivery.returned = returned }
+      at = @deliveries.find_where(other => other.shop == shop and other.returned is none)
+      @report(at else return, drawn)
+    }
+    :withdraw_report(pick) => {
+      at = position(pick, @deliveries.size) else return
+      expect publisher().delete("/deliveries/{@deliveries[at].id}/report").status() == 204
+      @deliveries[at].returned = none
     }
     :ship => if @shipped < issue_count {
       @shipped += 1
       scene.ship(@shipped)
+    }
+    :undo_shipment => if @shipped > 0 {
+      is_allowed = @deliveries.all(other => other.issue != @shipped or other.returned is none)
+      reply = publisher().delete("/issues/{@shipped}/shipment")
+      expect reply.status() == if is_allowed { 204 } else { 409 }
+      if is_allowed { @shipped -= 1 }
     }
     :crash => {
       kill()
@@ -167,7 +235,7 @@ fn expect_figures(reply: Reply, prefix: Str, figures: [(Str, Int)]) {
 fn Books.expect_statement(self, reply: Reply, prefix: Str, issue: Int) {
   delivered = @deliveries.filter(delivery => delivery.issue == issue)
   subscriptions = @subscriptions.sum(paid => paid.share(issue))
-  (advertising, costs) = (@advertising.get(issue) else 0, @costs.get(issue) else 0)
+  (advertising, costs) = (@entered("advertisement", issue), @entered("cost", issue))
   newsstand = delivered.sum(delivery => @takings(delivery))
   estimated =
     delivered.filter(delivery => delivery.returned is none).sum(delivery => @takings(delivery))
@@ -299,9 +367,31 @@ fn Books.expect_reports(self) {
   @expect_renewals()
 }
 
+fn empty_books(readers: Int) -> Books {
+  scene.add_issues(1, issue_count)
+  Books {
+    reader_ids: range_of(1, readers).map(number => scene.add_reader("Reader {number}")),
+    shop_ids: ["Antoine", "Halabi", "Orientale"].map(name => scene.add_account(name, "shop").id),
+  }
+}
+
+fn play(opening: [Action], actions: [Action]) {
+  with_server(() => {
+    var books = empty_books(readers: 2)
+    for action in opening { books.act(action) }
+    books.expect_reports()
+    for action in actions {
+      books.act(action)
+      books.expect_reports()
+    }
+
+    for issue in 1..=issue_count { books.expect_shops(issue) }
+  })
+}
+
 // Generated steps seldom get as far as two shops with reports and estimates, so each history starts
 // close to that.
-const opening: List<Action> = [
+const young_magazine: List<Action> = [
   :deliver(0, 1, 7, :dollars(5)),
   :deliver(1, 1, 6, :dollars(4)),
   :deliver(0, 2, 5, :pounds(450, 89_500)),
@@ -311,18 +401,89 @@ const opening: List<Action> = [
   :ship,
 ]
 
-test "the reports agree with a plain model after each step" (actions: Actions) {
+// Eight issues have shipped. Shop 0 has reported on seven, out of order, shop 1 on one, and shop 2
+// on none. Each has copies of the eighth to estimate, and a reader has a second copy.
+fn older_magazine() -> List<Action> {
+  var steps: List<Action> = [
+    :subscribe(0, 6, :dollars(50)),
+    :subscribe_from(0, 2, 2, :pounds(1000, 89_500)),
+    :subscribe(1, 3, :dollars(25)),
+    :advertise(8, :pounds(9000, 90_000)),
+    :spend(8, :dollars(200)),
+  ]
+  for _ in 1..=8 { steps.push(:ship) }
+  for issue in [7, 3, 6, 5, 4, 2, 1] {
+    steps.append([:deliver(0, issue, 200, :dollars(5)), :report(0, u16(1 << issue))])
+  }
+
+  steps.append([:deliver(1, 1, 90, :dollars(4)), :report(0, 70)])
+  for shop in 0..=2 { steps.push(:deliver(shop, 8, 200, :pounds(450, 89_500))) }
+  steps
+}
+
+test "a young magazine's reports agree with a plain model after each step" (actions: Actions) {
   set_time_limit(5m)
+  play(young_magazine, actions)
+}
+
+test "an older magazine's reports agree with a plain model after each step" (actions: Actions) {
+  set_time_limit(5m)
+  play(older_magazine(), actions)
+}
+
+test "the reports agree with the model as a magazine is built up from nothing" {
+  set_time_limit(5m)
+  play([], each(copy young_magazine, older_magazine()))
+}
+
+// So that each of these is tried whatever is generated.
+test "the reports agree with the model after each kind of correction, and each that's refused" {
+  set_time_limit(5m)
+  play(older_magazine(), [
+    :subscribe_from(1, 0, 3, :dollars(30)),  // refused
+    :subscribe_from(1, 7, 4, :dollars(31)),
+    :subscribe(0, 2, :dollars(20)),
+    :void_subscription(4),
+    :void_entry(1),
+    :void_entry(0),
+    :change_delivery(0, 150, :dollars(3)),
+    :report(0, 20),
+    :report(0, 20),
+    :report(0, 21),                         // refused
+    :change_delivery(0, 160, :dollars(3)),  // refused
+    :remove_delivery(0),                    // refused
+    :undo_shipment,                         // refused
+    :change_delivery(0, none, :pounds(300, 95_000)),
+    :withdraw_report(0),
+    :undo_shipment,
+    :report(0, 20),  // refused
+    :remove_delivery(0),
+    :crash,
+    :ship,
+    :withdraw_report(9),  // Shop 0's report on issue 1 now counts again.
+  ])
+}
+
+// Generated histories seldom give one reader several subscriptions that overlap or nearly meet.
+test "renewals agree with the model for any three subscriptions within five issues" {
+  set_time_limit(5m)
+  runs = range_of(1, 5).flat_map(first => range_of(first, 5).map(last => (first, last)))
+  one = each(0..runs.size)
   with_server(() => {
-    scene.add_issues(1, issue_count)
-    reader_ids = ["Nour", "Karim"].map(name => scene.add_reader(name))
-    shop_ids = ["Antoine", "Halabi"].map(name => scene.add_account(name, "shop").id)
-    var books = Books { reader_ids, shop_ids }
-    for action in opening + actions {
-      books.act(action)
-      books.expect_reports()
+    var holdings = List<[Int; 3]>()
+    for two in one..runs.size {
+      for three in two..runs.size { holdings.push([one, two, three]) }
     }
 
-    for issue in 1..=issue_count { books.expect_shops(issue) }
+    var books = empty_books(readers: holdings.size)
+    for _ in 1..=5 { books.act(:ship) }
+    for turn in 0..3 {
+      for reader, held in holdings {
+        (first, last) = runs[held[turn]]
+        books.subscribe(reader, first, last - first + 1, :dollars(10))
+      }
+
+      books.expect_renewals()
+    }
   })
 }
