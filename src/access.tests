@@ -2,6 +2,8 @@ import keys
 import server/access_test { Customer }
 import server/request_search { Seed }
 import server/scenarios
+import server/test_db
+import server/two_worlds
 import ./scene { dollars, publisher, with_server }
 
 with scenarios, Keys, keys.KeyChecks = scene.fake_keys()
@@ -46,7 +48,19 @@ fn set_up_shop(name: Str) -> Customer {
       "PUT DELETE /deliveries/:id",
       "DELETE /deliveries/:id/report",
     ],
-    refused: [(copy clerk, "/accounts/*"), (clerk, "/reports/*")],
+    refused: [
+      (copy clerk, "/accounts/*"),
+      (copy clerk, "DELETE /issues/:number/shipment"),
+      (clerk, "/reports/*"),
+    ],
+
+    // A shop may write to its deliveries, but only to report.
+    never_changes: [
+      (
+        [copy shop.client],
+        "select id, shop_id, issue, copies, amount, currency, rate from delivery",
+      ),
+    ],
   }
 }
 
@@ -55,7 +69,7 @@ test "each route keeps shops apart, and keeps the reports for the publisher" {
   set_time_limit(5m)
 
   // The test can't repeat a request for a numbered issue, so the scene below covers that route.
-  access_test.run(with_magazine, set_up_shop, [:untested("POST /issues")])
+  access_test.run(with_magazine, set_up_shop, [:untested("POST /issues")], read_rows: test_db.rows)
 }
 
 test "only staff add issues" {
@@ -74,4 +88,45 @@ fn set_up_office(name: Str) -> Customer {
 test "no sequence of requests gets a 500 or breaks a rule of the database" (seed: Seed) {
   set_time_limit(5m)
   request_search.run(with_magazine, seed, set_up_office)
+}
+
+type Secret = delivery | price | report | advertisement | subscription
+
+test "nothing that a shop is sent depends on another shop's trade, or on the magazine's money" {
+  set_time_limit(5m)
+  secret = each(Secret.all)
+  two_worlds.run(with_server, worlds => {
+    scene.add_issues(1, 2)
+    scene.ship(1)
+    reader = scene.add_reader("Nour")
+    (rival, outsider) = (scene.add_account("Antoine", "shop"), scene.add_account("Halabi", "shop"))
+    theirs = scene.deliver(rival.id, 1, 40, dollars("5")).int_at("id")
+    own = scene.deliver(outsider.id, 1, 10, dollars("5")).int_at("id")
+    cheaper = json.object().int("copies", 40).raw("price", dollars("3")).finish()
+
+    _ = worlds.secretly(
+      owner: publisher(),
+      outsiders: [copy outsider.client, scenarios.anonymous()],
+      () => match secret {
+        :delivery => scene.deliver(rival.id, 2, 40, dollars("5"))
+        :price => publisher().put("/deliveries/{theirs}", cheaper)
+        :report => scene.report(rival.client, theirs, 30, 10)
+        :advertisement => scene.enter("advertisement", 1, dollars("500"))
+        :subscription => scene.subscribe(reader, 3, dollars("100"))
+      },
+    )
+
+    // A report is refused for several reasons, and any of them could give a delivery away.
+    for id in [theirs, own, own + 1] {
+      for (sold, returned) in [(1, 1), (20, 20), (30, 10), (7, 3)] {
+        _ = scene.report(outsider.client, id, sold, returned)
+      }
+    }
+
+    worlds.also_get([
+      "/deliveries?limit=1",
+      "/deliveries?issue=2",
+      "/deliveries?shop_id={rival.id}",
+    ])
+  })
 }

@@ -22,6 +22,14 @@ import ./renewals
 import ./subscriptions
 
 fn add_routes(edit router: http.Router<Text>) {
+  // A shop can only list deliveries and report on them. Every other route to the books is for staff.
+  claim before http.Router.adds(_, route, _) {
+    route.entry is :staff
+      or (route.entry is :maybe_staff
+        and (route.text == "GET /deliveries" or route.text == "PUT /deliveries/:id/report"))
+      or route.text == "GET /healthz"
+  }
+
   add_routes_that_count_retries_once(edit router)
   accounts.add_token_route(edit router)
 }
