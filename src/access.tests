@@ -32,6 +32,12 @@ fn set_up_shop(name: Str) -> Customer {
   _ = scene.report(shop.client, first, 3, 1)
   _ = shop.client.get("/deliveries?after={shop.client.get("/deliveries?limit=1").text_at("next")}")
 
+  // There's always one issue that hasn't shipped.
+  added = publisher().post("/issues", `{"title":"An issue"}`).int_at("number")
+  _ = publisher().post("/issues/{added - 1}/shipment", `{"shipped_on":"2027-03-01"}`)
+  scene.add_issues(added + 1, added + 1)
+  scene.ship(added)
+
   clerk = scene.add_account("{name}'s clerk", "staff").client
   Customer {
     people: [copy shop.client],
@@ -67,9 +73,7 @@ fn set_up_shop(name: Str) -> Customer {
 // This finds each route by itself, including any that's added later.
 test "each route keeps shops apart, and keeps the reports for the publisher" {
   set_time_limit(5m)
-
-  // The test can't repeat a request for a numbered issue, so the scene below covers that route.
-  access_test.run(with_magazine, set_up_shop, [:untested("POST /issues")], read_rows: test_db.rows)
+  access_test.run(with_magazine, set_up_shop, read_rows: test_db.rows)
 }
 
 test "only staff add issues" {

@@ -22,7 +22,8 @@ import ./renewals
 import ./subscriptions
 
 fn add_routes(edit router: http.Router<Text>) {
-  // A shop can only list deliveries and report on them. Every other route to the books is for staff.
+  // A shop can only list deliveries and report on them. Every other route to the books is for
+  // staff.
   claim before http.Router.adds(_, route, _) {
     route.entry is :staff
       or (route.entry is :maybe_staff
