@@ -42,3 +42,17 @@ test "staff can list the shops, and only the publisher every account" {
     expect publisher().get("/accounts").int_at("items.size") == 3
   })
 }
+
+test "a second publisher sees the reports, and keeps their token when others lose theirs" {
+  with_server(() => {
+    [before, second, after] = ["Rima", "Joumana", "Samir"].map(
+      name => scene.add_account(name, "publisher")
+    ) else panic("there are three names")
+    for other in [before, after] {
+      expect publisher().post("/accounts/{other.id}/token", "").status() == 201
+      expect publisher().delete("/accounts/{other.id}/token").status() == 204
+    }
+
+    expect second.client.get("/reports/owed").status() == 200
+  })
+}

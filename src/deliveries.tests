@@ -113,3 +113,16 @@ test "a report can't slip in while its issue's shipment is being undone" {
     expect replies.count(reply => reply.status() == 409) == 1
   })
 }
+
+test "deliveries are listed by issue and by shop" {
+  with_server(() => {
+    add_issues(1, 3)
+    shops = ["Antoine", "Halabi", "Orientale"].map(name => add_account(name, "shop").id)
+    for shop in shops {
+      for issue in 1..=3 { _ = scene.deliver(shop, issue, 10, dollars("5")) }
+    }
+
+    listed = publisher().get("/deliveries?issue=2&shop_id={shops[1]}")
+    expect listed.int_at("items.size") == 1 and listed.int_at("items.0.id") == 5
+  })
+}

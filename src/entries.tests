@@ -1,5 +1,5 @@
 import keys
-import server/scenarios
+import server/scenarios { Reply }
 import server/test_db
 import ./scene { add_issues, dollars, enter, pounds, publisher, with_server }
 
@@ -48,5 +48,19 @@ test "a day that the database can't hold is refused, and isn't a server error" {
     entry = json.object().text("kind", "cost").int("issue", 1).text("description", "Paper")
     body = entry.raw("paid", dollars("5")).text("paid_on", "0000-01-01").finish()
     expect publisher().post("/entries", body).status() == 400
+  })
+}
+
+fn enter_on(day: Str) -> Reply {
+  entry = json.object().text("kind", "cost").int("issue", 1).text("description", "Paper")
+  publisher().post("/entries", entry.raw("paid", dollars("5")).text("paid_on", day).finish())
+}
+
+test "an entry keeps the day it was paid, which can't be in the future" {
+  with_server(() => {
+    add_issues(1, 1)
+    for day in ["2026-12-24", "2027-03-01"] { expect enter_on(day).text_at("paid_on") == day }
+    for day in ["2027-03-02", "9999-12-31"] { expect enter_on(day).text_at("field") == "paid_on" }
+    expect publisher().get("/reports/profit/1").json_at("costs") == "10.00"
   })
 }

@@ -121,3 +121,27 @@ test "a void subscription is still shown, but earns nothing and promises nothing
     expect scene.subscribe(nour, 3, dollars("90")).int_at("first_issue") == 2
   })
 }
+
+test "a renewal follows the subscription that ends last, and not the one that was entered last" {
+  with_server(() => {
+    add_issues(1, 1)
+    nour = add_reader("Nour")
+    _ = scene.subscribe(nour, 6, dollars("60"))
+    _ = scene.subscribe(nour, 2, dollars("20"), 2)
+    expect scene.subscribe(nour, 6, dollars("60")).int_at("first_issue") == 7
+  })
+}
+
+test "a subscription keeps the day it was paid, and shows its shares in order" {
+  with_server(() => {
+    add_issues(1, 1)
+    body = json.object().int("reader_id", add_reader("Nour")).int("issues", 2)
+    paid = body.raw("paid", dollars("25.01")).text("paid_on", "2026-12-24").finish()
+    id = publisher().post("/subscriptions", paid).int_at("id")
+    ship(1)
+    shown = publisher().get("/subscriptions/{id}")
+    expect shown.text_at("paid_on") == "2026-12-24"
+    expect shown.json_at("shares.0") == `{"issue":1,"copies":1,"usd":12.50,"is_shipped":true}`
+    expect shown.json_at("shares.1") == `{"issue":2,"copies":1,"usd":12.51,"is_shipped":false}`
+  })
+}
