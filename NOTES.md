@@ -11,6 +11,8 @@
   dropped second copy lowers the renewal rate. They've missed no issue, so they can't have come back.
 - **What is a new shop expected to return?** It has no history, so we use the other shops'. Before
   any shop has reported, we assume half.
+- **May a shop learn how many deliveries there are?** It sees nothing of what's in another's, but the
+  gaps between its own ids count them. We took that to be harmless.
 
 ## Rules that must always hold
 1. Subscription money earned plus money still unearned equals money received, to the cent.
@@ -20,6 +22,7 @@
 5. No shop is counted as selling or returning more copies than it was sent.
 6. A shop sees and reports only its own copies, and only the publisher sees the reports.
 7. A request that's sent again under the same idempotency key isn't counted twice.
+8. A subscription that isn't void has exactly one share for each issue that it promises.
 
 ## Other rules
 - Issues are numbered one after another, from any first number, and ship in that order.
