@@ -1,5 +1,6 @@
 import keys
-import server/scenarios { anonymous }
+import tasks
+import server/scenarios { anonymous, wait }
 import ./scene { publisher, with_server }
 
 with scenarios, Keys, keys.KeyChecks = scene.fake_keys()
@@ -30,6 +31,22 @@ test "a revoked token stops working" {
     rima = scene.add_account("Rima", "staff")
     expect publisher().delete("/accounts/{rima.id}/token").status() == 204
     expect rima.client.get("/shops").status() == 401
+  })
+}
+
+test "a dismissed publisher can't get a new token by finishing a request that they had begun" {
+  with_server(() => {
+    samir = scene.add_account("Samir", "publisher")
+    path = "/accounts/{samir.id}/token"
+    (held, _) = tasks.all(
+      () => samir.client.with_slow_body(1s).post(path, `{}`),
+      () => {
+        wait(200ms)
+        expect publisher().delete(path).status() == 204
+      },
+    )
+
+    expect held.status() == 401
   })
 }
 
