@@ -8,3 +8,7 @@ limits src/main.stet
   // One file says which rows a statement can reach. Plain SQL could reach any.
   only src/access may use server/tables
   nobody may use db.unchecked
+
+  // The library's callers trust a sign-in that may be seconds old, so routes can't take them.
+  only src/access may use http.SignedIn.admit, http.Staff.admit, http.MaybeStaff.admit
+  only src/access may use http.IfSignedIn.admit, verbs.HasRole.admit
