@@ -23,6 +23,7 @@
 6. A shop sees and reports only its own copies, and only the publisher sees the reports.
 7. A request that's sent again under the same idempotency key isn't counted twice.
 8. A subscription that isn't void has exactly one share for each issue that it promises.
+9. A token that's been revoked or replaced does nothing more, even in a request that was half sent.
 
 ## Other rules
 - Issues are numbered one after another, from any first number, and ship in that order.

@@ -1,11 +1,13 @@
 // Who is calling, and which rows they may reach. A statement can only get a table from one of these
 // functions, and each asks for a caller who may use it.
 
+import error
 import json { Json }
 import keys
 import sql { Row }
 import server/auth
-import server/http { MaybeStaff, Staff }
+import server/db { Tx }
+import server/http
 import server/row_ids
 import server/tables
 import server/verbs
@@ -17,35 +19,78 @@ pub type Role = shop | staff | publisher
 pub Role is Json
 pub Role is Row
 
-pub check Publisher { pub readonly staff: Staff<Text> }
+// Who sent a request. There's no `token_hash` if they used the admin's token.
+pub type User { account_id: Int, token_hash: [u8; 32]? }
 
-pub Publisher is verbs.Caller<Text> {
-  checks = ["publisher"]
-  role = Int(Role.publisher)
-  fn admit(take by: Staff<Text>, _given: (), edit _tx: verbs.NoDatabase) -> Publisher {
-    Publisher { staff: by }
-  }
-}
+// An idempotency key belongs to this, so it's the same for each of an account's tokens.
+fn account_name(user: User) -> Text { "{user.account_id}" }
 
 // The first migration adds this account, which is a publisher's.
-const admin_id: Str = "1"
+const admin = User { account_id: 1, token_hash: none }
 
 data TokenOwner is Row { id: Int, role: Role }
 
 // The admin's token is a setting. Every other is stored, as its hash.
-pub fn sign_in(request: http.SignInRequest, admin_token: keys.Key) -> auth.SignIn<Text> {
+pub fn sign_in(request: http.SignInRequest, admin_token: keys.Key) -> auth.SignIn<User> {
   proof = auth.verify_key("ADMIN_TOKEN", request.bearer(), admin_token) catch e {
     return auth.key_unavailable(e)
   }
 
   if proof is not none {
-    return auth.by_proof_lookup(proof, _ => :found(copy admin_id, Int(Role.publisher)))
+    return auth.by_proof_lookup_with_id(
+      proof,
+      _ => :found(admin, Int(Role.publisher)),
+      account_name,
+    )
   }
 
-  auth.by_hash(request.bearer(), hash => {
-    owner = Accounts.whole().find_by_token<TokenOwner>("token_hash", hash) else return :unknown
-    :found("{owner.id}", Int(owner.role))
-  })
+  auth.by_hash_with_id(request.bearer(), find_user, account_name)
+}
+
+fn find_user(take token_hash: [u8; 32]) -> auth.LookupResult<User> {
+  owner = Accounts.whole().find_by_token<TokenOwner>("token_hash", token_hash) else return :unknown
+  :found(User { account_id: owner.id, token_hash }, Int(owner.role))
+}
+
+// A client signs in before it sends its body, and can hold that back until its token has been
+// revoked. So each caller below looks again, which for a change is in the same transaction.
+fn must_still_have_token(user: User, edit tx: Tx) {
+  hash = user.token_hash else return
+  owner = tx.one<Int>("select id from {Accounts.rows()} where token_hash = {hash}")
+  if owner != user.account_id { fail error.new(401, code: "token_revoked") }
+}
+
+pub check Staff {}
+
+pub Staff is verbs.Caller<User> {
+  checks = ["token"]
+  fn admit(take by: http.Staff<User>, _given: (), edit tx: Tx) -> Staff {
+    must_still_have_token(by.id, edit tx)
+    Staff {}
+  }
+}
+
+pub check Publisher { pub readonly staff: Staff }
+
+pub Publisher is verbs.Caller<User> {
+  checks = ["token", "publisher"]
+  role = Int(Role.publisher)
+  fn admit(take by: http.Staff<User>, _given: (), edit tx: Tx) -> Publisher {
+    must_still_have_token(by.id, edit tx)
+    Publisher { staff: Staff {} }
+  }
+}
+
+// Staff have no `shop_id`.
+pub check ShopOrStaff { shop_id: Int? }
+
+pub ShopOrStaff is verbs.Caller<User> {
+  checks = ["token"]
+  fn admit(take by: http.MaybeStaff<User>, _given: (), edit tx: Tx) -> ShopOrStaff {
+    user = by.caller.id
+    must_still_have_token(user, edit tx)
+    ShopOrStaff { shop_id: if by.staff is none { user.account_id } else { none } }
+  }
 }
 
 // ## Tables
@@ -66,9 +111,7 @@ pub Accounts is row_ids.Table {
 
 pub fn accounts(_: Publisher) -> sql.Writable<Accounts, sql.Everyone> { Accounts.rows() }
 
-pub fn shops(_: Staff<Text>) -> sql.Rows<Accounts> {
-  Accounts.rows().where("role = 'shop'").read_only()
-}
+pub fn shops(_: Staff) -> sql.Rows<Accounts> { Accounts.rows().where("role = 'shop'").read_only() }
 
 pub type Issues {}
 
@@ -82,7 +125,7 @@ pub Issues is row_ids.Table {
   fn column() -> row_ids.Column { Issues.whole().ids_in("number") }
 }
 
-pub fn issues(_: Staff<Text>) -> sql.Writable<Issues, sql.Everyone> { Issues.rows() }
+pub fn issues(_: Staff) -> sql.Writable<Issues, sql.Everyone> { Issues.rows() }
 
 pub type Readers {}
 Readers is tables.Shared { name = "reader" }
@@ -92,19 +135,17 @@ pub Readers is row_ids.Table {
   fn column() -> row_ids.Column { Readers.whole().ids_in("id") }
 }
 
-pub fn readers(_: Staff<Text>) -> sql.Writable<Readers, sql.Everyone> { Readers.rows() }
+pub fn readers(_: Staff) -> sql.Writable<Readers, sql.Everyone> { Readers.rows() }
 
 pub type Subscriptions {}
 Subscriptions is tables.Shared { name = "subscription" }
 
-pub fn subscriptions(_: Staff<Text>) -> sql.Writable<Subscriptions, sql.Everyone> {
-  Subscriptions.rows()
-}
+pub fn subscriptions(_: Staff) -> sql.Writable<Subscriptions, sql.Everyone> { Subscriptions.rows() }
 
 pub type Shares {}
 Shares is tables.Shared { name = "share" }
 
-pub fn shares(_: Staff<Text>) -> sql.Writable<Shares, sql.Everyone> { Shares.rows() }
+pub fn shares(_: Staff) -> sql.Writable<Shares, sql.Everyone> { Shares.rows() }
 
 pub type Entries {}
 Entries is tables.Shared { name = "entry" }
@@ -114,7 +155,7 @@ pub Entries is row_ids.Table {
   fn column() -> row_ids.Column { Entries.whole().ids_in("id") }
 }
 
-pub fn entries(_: Staff<Text>) -> sql.Writable<Entries, sql.Everyone> { Entries.rows() }
+pub fn entries(_: Staff) -> sql.Writable<Entries, sql.Everyone> { Entries.rows() }
 
 pub type Deliveries {}
 
@@ -123,11 +164,10 @@ Deliveries is tables.Shared {
   fixed = ["shop_id", "issue"]
 }
 
-pub fn deliveries(_: Staff<Text>) -> sql.Writable<Deliveries, sql.Everyone> { Deliveries.rows() }
+pub fn deliveries(_: Staff) -> sql.Writable<Deliveries, sql.Everyone> { Deliveries.rows() }
 
 // Staff reach every delivery, and a shop only its own.
-pub fn reachable_deliveries(user: MaybeStaff<Text>) -> sql.Writable<Deliveries, sql.Everyone> {
-  if user.staff is some(staff) { return deliveries(staff) }
-  shop_id = user.caller.id.to_int() else panic("sign_in names each caller by their account's id")
+pub fn reachable_deliveries(user: ShopOrStaff) -> sql.Writable<Deliveries, sql.Everyone> {
+  shop_id = user.shop_id else return Deliveries.rows()
   Deliveries.rows().where("shop_id = {shop_id}")
 }

@@ -3,14 +3,14 @@ import json { Json }
 import sql { Row }
 import server/auth
 import server/db { Page, Tx }
-import server/http { Created, Staff }
+import server/http { Created }
 import server/row
 import server/row_ids { Id }
 import server/verbs { Verbs }
-import ./access { Accounts, Publisher, Role }
+import ./access { Accounts, Publisher, Role, Staff, User }
 import ./fields { Name, Paging }
 
-pub fn add_routes(edit router: http.Router<Text>) {
+pub fn add_routes(edit router: http.Router<User>) {
   router.change("POST /accounts", add_account)
   router.read("GET /accounts", list_accounts)
   router.read("GET /shops", list_shops)
@@ -18,7 +18,7 @@ pub fn add_routes(edit router: http.Router<Text>) {
 }
 
 // A token is never stored, so a retry can't be sent the same one. It gets a new one.
-pub fn add_token_route(edit router: http.Router<Text>) {
+pub fn add_token_route(edit router: http.Router<User>) {
   router.change("POST /accounts/:id/token", replace_token, key: :ignored)
 }
 
@@ -36,7 +36,7 @@ fn list_accounts(publisher: Publisher, paging: Paging) -> Page<Account> {
   db.page<Account>(access.accounts(publisher), "id", paging.page())
 }
 
-fn list_shops(staff: Staff<Text>, paging: Paging) -> Page<Account> {
+fn list_shops(staff: Staff, paging: Paging) -> Page<Account> {
   db.page<Account>(access.shops(staff), "id", paging.page())
 }
 

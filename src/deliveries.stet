@@ -3,15 +3,15 @@ import error
 import json { Json }
 import sql { Row }
 import server/db { Page, Tx }
-import server/http { Created, MaybeStaff, Staff }
+import server/http { Created }
 import server/row
 import server/verbs { Verbs }
-import ./access
+import ./access { ShopOrStaff, Staff, User }
 import ./fields { Paging }
 import ./issues
 import ./money { Copies, Money }
 
-pub fn add_routes(edit router: http.Router<Text>) {
+pub fn add_routes(edit router: http.Router<User>) {
   router.change("POST /deliveries", deliver)
   router.read("GET /deliveries", list_deliveries)
   router.change("PUT /deliveries/:id", replace_terms)
@@ -38,7 +38,7 @@ type Sent = Copies where it >= 1
 
 data NewDelivery is Json { shop_id: Int, issue: Int, copies: Sent, price: Money }
 
-fn deliver(staff: Staff<Text>, edit tx: Tx, new: NewDelivery) -> Created<Delivery> {
+fn deliver(staff: Staff, edit tx: Tx, new: NewDelivery) -> Created<Delivery> {
   _ = fields.value("price", new.price, new.copies)
   _ = issues.find(staff, edit tx, new.issue)
   _ = error.found(tx.one<Int>("select id from {access.shops(staff)} where id = {new.shop_id}"))
@@ -56,7 +56,7 @@ fn deliver(staff: Staff<Text>, edit tx: Tx, new: NewDelivery) -> Created<Deliver
 
 data Filter is http.Query { issue: Int? = none, shop_id: Int? = none }
 
-fn list_deliveries(user: MaybeStaff<Text>, filter: Filter, paging: Paging) -> Page<Delivery> {
+fn list_deliveries(user: ShopOrStaff, filter: Filter, paging: Paging) -> Page<Delivery> {
   var rows = access.reachable_deliveries(user)
   if filter.issue is some(number) { rows = rows.where("issue = {number}") }
   if filter.shop_id is some(id) { rows = rows.where("shop_id = {id}") }
@@ -70,7 +70,7 @@ fn already_reported() -> error.Error {
 data Terms is Json { copies: Sent, price: Money }
 
 // This is for sending a shop more copies, and for the rate that was obtained when the shop paid.
-fn replace_terms(staff: Staff<Text>, edit tx: Tx, id: Int, new: Terms) -> Delivery {
+fn replace_terms(staff: Staff, edit tx: Tx, id: Int, new: Terms) -> Delivery {
   _ = fields.value("price", new.price, new.copies)
   deliveries = access.deliveries(staff)
   delivery = error.found(tx.find<Delivery>(deliveries, id))
@@ -81,7 +81,7 @@ fn replace_terms(staff: Staff<Text>, edit tx: Tx, id: Int, new: Terms) -> Delive
   changed
 }
 
-fn remove(staff: Staff<Text>, edit tx: Tx, id: Int) {
+fn remove(staff: Staff, edit tx: Tx, id: Int) {
   deliveries = access.deliveries(staff)
   delivery = error.found(tx.find<Delivery>(deliveries, id))
   if delivery.returned is not none { fail already_reported() }
@@ -92,7 +92,7 @@ data Report is Json { sold: Copies, returned: Copies }
 
 // A shop reports once, so that it can't rewrite what it owes. Staff may report for it. The database
 // refuses a report on an issue that hasn't shipped.
-fn report(user: MaybeStaff<Text>, edit tx: Tx, id: Int, new: Report) -> Delivery {
+fn report(user: ShopOrStaff, edit tx: Tx, id: Int, new: Report) -> Delivery {
   deliveries = access.reachable_deliveries(user)
   delivery = error.found(tx.find<Delivery>(deliveries, id))
   if new.sold + new.returned != delivery.copies {
@@ -110,6 +110,6 @@ fn report(user: MaybeStaff<Text>, edit tx: Tx, id: Int, new: Report) -> Delivery
   )
 }
 
-fn withdraw_report(staff: Staff<Text>, edit tx: Tx, id: Int) {
+fn withdraw_report(staff: Staff, edit tx: Tx, id: Int) {
   tx.must_change("update {access.deliveries(staff)} set returned = null where id = {id}")
 }

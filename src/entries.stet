@@ -3,16 +3,16 @@ import json { Json }
 import sql { Row }
 import time { Date }
 import server/db { Page, Tx }
-import server/http { Created, Staff }
+import server/http { Created }
 import server/row
 import server/row_ids { Id }
 import server/verbs { Verbs }
-import ./access { Entries }
+import ./access { Entries, Staff, User }
 import ./fields { Name, Paging }
 import ./issues
 import ./money { Money, Usd }
 
-pub fn add_routes(edit router: http.Router<Text>) {
+pub fn add_routes(edit router: http.Router<User>) {
   router.change("POST /entries", add_entry)
   router.read("GET /entries", list_entries)
   router.change("POST /entries/:id/void", void)
@@ -42,7 +42,7 @@ data NewEntry is Json {
 }
 
 // The issue may have shipped already, since bills and advertisers' money often come late.
-fn add_entry(staff: Staff<Text>, edit tx: Tx, new: NewEntry) -> Created<Entry> {
+fn add_entry(staff: Staff, edit tx: Tx, new: NewEntry) -> Created<Entry> {
   usd = fields.value("paid", new.paid)
   paid_on = fields.day_so_far("paid_on", new.paid_on)
   _ = issues.find(staff, edit tx, new.issue)
@@ -57,7 +57,7 @@ fn add_entry(staff: Staff<Text>, edit tx: Tx, new: NewEntry) -> Created<Entry> {
 
 data Filter is http.Query { issue: Int? = none, kind: Kind? = none }
 
-fn list_entries(staff: Staff<Text>, filter: Filter, paging: Paging) -> Page<Entry> {
+fn list_entries(staff: Staff, filter: Filter, paging: Paging) -> Page<Entry> {
   var rows = access.entries(staff)
   if filter.issue is some(number) { rows = rows.where("issue = {number}") }
   if filter.kind is some(kind) { rows = rows.where("kind = {kind}") }
@@ -65,6 +65,6 @@ fn list_entries(staff: Staff<Text>, filter: Filter, paging: Paging) -> Page<Entr
 }
 
 // Takes a mistaken entry off the books. Its row stays, as a record of what was entered.
-fn void(staff: Staff<Text>, edit tx: Tx, id: Int) {
+fn void(staff: Staff, edit tx: Tx, id: Int) {
   tx.must_change("update {access.entries(staff)} set is_void = true where id = {id}")
 }

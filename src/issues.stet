@@ -4,14 +4,14 @@ import json { Json }
 import sql { Row }
 import time { Date }
 import server/db { Page, Tx }
-import server/http { Created, Staff }
+import server/http { Created }
 import server/row
 import server/row_ids { Id }
 import server/verbs { Verbs }
-import ./access { Issues, Publisher }
+import ./access { Issues, Publisher, Staff, User }
 import ./fields { IssueNumber, Name, Paging }
 
-pub fn add_routes(edit router: http.Router<Text>) {
+pub fn add_routes(edit router: http.Router<User>) {
   router.change("POST /issues", add_issue)
   router.read("GET /issues", list_issues)
   router.change("PATCH /issues/:number", rename)
@@ -24,14 +24,14 @@ pub Issue is Json { writes_null = true }
 pub Issue is Row { keyed_by = ["number"] }
 
 // Fails with 404 if there's no such issue.
-pub fn find(staff: Staff<Text>, edit tx: Tx, number: Int) -> Issue {
+pub fn find(staff: Staff, edit tx: Tx, number: Int) -> Issue {
   error.found(tx.find<Issue>(access.issues(staff), number))
 }
 
 data NewIssue is Json { number: IssueNumber? = none, title: Name }
 
 // The first issue may have any number, since the magazine is older than these books.
-fn add_issue(staff: Staff<Text>, edit tx: Tx, new: NewIssue) -> Created<Issue> {
+fn add_issue(staff: Staff, edit tx: Tx, new: NewIssue) -> Created<Issue> {
   issues = access.issues(staff)
   latest = tx.one<Int>("select number from {issues} order by number desc limit 1")
   number = if latest is some(last) { last + 1 } else { new.number else 1 }
@@ -48,13 +48,13 @@ fn add_issue(staff: Staff<Text>, edit tx: Tx, new: NewIssue) -> Created<Issue> {
   )
 }
 
-fn list_issues(staff: Staff<Text>, paging: Paging) -> Page<Issue> {
+fn list_issues(staff: Staff, paging: Paging) -> Page<Issue> {
   db.page<Issue>(access.issues(staff), "number", paging.page())
 }
 
 data NewTitle is Json { title: Name }
 
-fn rename(staff: Staff<Text>, edit tx: Tx, number: Int, new: NewTitle) -> Issue {
+fn rename(staff: Staff, edit tx: Tx, number: Int, new: NewTitle) -> Issue {
   error.found(
     tx.execute_one<Issue>(
       "update {access.issues(staff)} set title = {new.title} where number = {number} returning *"
@@ -65,7 +65,7 @@ fn rename(staff: Staff<Text>, edit tx: Tx, number: Int, new: NewTitle) -> Issue 
 data Shipment is Json { shipped_on: Date? = none }
 
 // The database refuses a shipment, or the undoing of one, that would put the issues out of order.
-fn ship(staff: Staff<Text>, edit tx: Tx, number: Int, shipment: Shipment) -> Issue {
+fn ship(staff: Staff, edit tx: Tx, number: Int, shipment: Shipment) -> Issue {
   issue = find(staff, edit tx, number)
   if issue.shipped_on is not none {
     fail error.conflict("That issue has already shipped.", code: "already_shipped")

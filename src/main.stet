@@ -9,7 +9,7 @@ import server/config
 import server/db { Db }
 import server/http
 import server/verbs
-import ./access { Role }
+import ./access { Role, User }
 import ./accounts
 import ./database
 import ./deliveries
@@ -21,7 +21,7 @@ import ./readers
 import ./renewals
 import ./subscriptions
 
-fn add_routes(edit router: http.Router<Text>) {
+fn add_routes(edit router: http.Router<User>) {
   // A shop can only list deliveries and report on them. Every other route to the books is for
   // staff.
   claim before http.Router.adds(_, route, _) {
@@ -36,7 +36,7 @@ fn add_routes(edit router: http.Router<Text>) {
 }
 
 // New routes go here.
-fn add_routes_that_count_retries_once(edit router: http.Router<Text>) {
+fn add_routes_that_count_retries_once(edit router: http.Router<User>) {
   claim before verbs.Verbs.change(_, _, _, key) { key is not :ignored }
   claim http.Router.ignore_idempotency_keys never called
   claim verbs.Verbs.write never called  // It doesn't look at the idempotency key.

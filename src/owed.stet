@@ -6,12 +6,12 @@ import server/db { Page, Tx }
 import server/http
 import server/row
 import server/verbs { Verbs }
-import ./access { Publisher }
+import ./access { Publisher, User }
 import ./earning { Balance, Promise }
 import ./fields { Paging }
 import ./money { Usd }
 
-pub fn add_routes(edit router: http.Router<Text>) {
+pub fn add_routes(edit router: http.Router<User>) {
   router.query("GET /reports/owed", show_totals)
   router.read("GET /reports/owed/readers", list_readers)
 }

@@ -4,17 +4,17 @@ import format { Flat }
 import json { Json }
 import sql { Row }
 import server/db { Page, Tx }
-import server/http { Staff }
+import server/http
 import server/row
 import server/verbs { Verbs }
-import ./access { Publisher }
+import ./access { Publisher, Staff, User }
 import ./earning { Payments, Sale, Statement }
 import ./fields { Paging }
 import ./issues { Issue }
 import ./money { Copies, Money }
 import ./returns { History }
 
-pub fn add_routes(edit router: http.Router<Text>) {
+pub fn add_routes(edit router: http.Router<User>) {
   router.query("GET /reports/profit", list_issues)
   router.query("GET /reports/profit/:number", show_issue)
 }
@@ -41,7 +41,7 @@ fn show_issue(publisher: Publisher, edit tx: Tx, number: Int) -> WithShops {
 
 data Delivered is Row { shop_id: Int, copies: Copies, price: Money, returned: Copies? }
 
-fn work_out(staff: Staff<Text>, edit tx: Tx, issue: Issue, histories: Histories) -> WithShops {
+fn work_out(staff: Staff, edit tx: Tx, issue: Issue, histories: Histories) -> WithShops {
   number = issue.number
   paid = row.required(tx.one<Payments>("""
     select
@@ -110,7 +110,7 @@ const reports_in_history = 6
 data Histories { by_shop: Map<Int, History>, together: History? }
 data ShopHistory is Row { shop_id: Int, history: History }
 
-fn read_histories(staff: Staff<Text>, edit tx: Tx) -> Histories {
+fn read_histories(staff: Staff, edit tx: Tx) -> Histories {
   shops = tx.all<ShopHistory>("""
     select shop_id, sum(copies)::bigint as copies, sum(returned)::bigint as returned
     from (

@@ -5,9 +5,9 @@ import sql { Row }
 import server/db { Tx }
 import server/http
 import server/verbs { Verbs }
-import ./access { Publisher }
+import ./access { Publisher, User }
 
-pub fn add_routes(edit router: http.Router<Text>) { router.query("GET /reports/renewals", show) }
+pub fn add_routes(edit router: http.Router<User>) { router.query("GET /reports/renewals", show) }
 
 type Percent = Decimal(1)
 

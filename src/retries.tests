@@ -66,3 +66,17 @@ test "a key stands for one payment, and an equal payment under another key count
     expect publisher().get("/reports/profit/1").json_at("costs") == "10.00"
   })
 }
+
+test "a key belongs to an account, whichever of its tokens sent it" {
+  with_server(() => {
+    scene.add_issues(1, 1)
+    (rima, samir) = (scene.add_account("Rima", "staff"), scene.add_account("Samir", "staff"))
+    ids = [rima.id, rima.id, samir.id].map(account => {
+      token = publisher().post("/accounts/{account}/token", "").text_at("token")
+      clerk = scene.with_token("clerk", token).with_header("idempotency-key", "invoice-1")
+      clerk.post("/entries", cost).int_at("id")
+    })
+
+    expect ids == [1, 1, 2]
+  })
+}

@@ -2,6 +2,7 @@
 import keys
 import tasks
 import server/scenarios { wait }
+import server/test_db
 import ./scene { Person, dollars, publisher, with_server }
 import ./writes { every_write, stored_rows }
 
@@ -59,5 +60,38 @@ test "no role can read or write with a token that it lost while it was sending t
     _ = scene.deliver(shop.id, 1, 4, dollars("5"))
     leaver = if role == "shop" { shop } else { scene.add_account("Samir", role) }
     expect_refused_midway(leaver, loss, method, path, body)
+  })
+}
+
+test "whichever comes first, a revocation beats its owner's request for a new token" {
+  set_time_limit(5m)
+  with_server(() => {
+    samir = scene.add_account("Samir", "publisher")
+    path = "/accounts/{samir.id}/token"
+    _ = simulate(only: [], () => {
+      tasks.all(
+        () => samir.client.post(path, ""),
+        () => expect publisher().delete(path).status() == 204,
+      )
+    })
+
+    expect test_db.rows("select id from account where token_hash is not null").is_empty()
+  })
+}
+
+test "a token isn't taken for good or for revoked if the database goes down during its request" {
+  with_server(() => {
+    staff = scene.add_staff()
+    (reply, _) = tasks.all(
+      () => staff.with_slow_body(1s).post("/readers", `{"name":"Nour"}`),
+      () => {
+        wait(200ms)
+        scenarios.set_peer("sql", :down)
+      },
+    )
+
+    expect reply.status() == 503 and staff.get("/readers").status() == 503
+    scenarios.set_peer("sql", :ok)
+    expect staff.get("/readers").int_at("items.size") == 0
   })
 }

@@ -6,16 +6,16 @@ import json { Json }
 import sql { Row }
 import time { Date }
 import server/db { Page, Tx }
-import server/http { Created, Staff }
+import server/http { Created }
 import server/row
 import server/verbs { Verbs }
-import ./access
+import ./access { Staff, User }
 import ./earning { Balance, Promise, Term }
 import ./fields { IssueNumber, Paging }
 import ./money { Money, Usd }
 import ./readers
 
-pub fn add_routes(edit router: http.Router<Text>) {
+pub fn add_routes(edit router: http.Router<User>) {
   router.change("POST /subscriptions", subscribe)
   router.read("GET /subscriptions", list_subscriptions)
   router.query("GET /subscriptions/:id", show)
@@ -49,7 +49,7 @@ data NewSubscription is Json {
 
 data NewShare is Row { subscription_id: Int, issue: Int, usd: Usd }
 
-fn subscribe(staff: Staff<Text>, edit tx: Tx, new: NewSubscription) -> Created<Progress> {
+fn subscribe(staff: Staff, edit tx: Tx, new: NewSubscription) -> Created<Progress> {
   usd = fields.value("paid", new.paid)
   paid_on = fields.day_so_far("paid_on", new.paid_on)
   readers.must_exist(staff, edit tx, new.reader_id)
@@ -76,7 +76,7 @@ data IssuesSoFar is Row { first: Int?, last_shipped: Int? }
 
 // Unless staff choose, that's the next issue to ship, or the one after those that the reader has
 // already paid for.
-fn starting_issue(staff: Staff<Text>, edit tx: Tx, new: NewSubscription) -> Int {
+fn starting_issue(staff: Staff, edit tx: Tx, new: NewSubscription) -> Int {
   so_far = row.required(tx.one<IssuesSoFar>("""
     select min(number) as first, max(number) filter (where shipped_on is not null) as last_shipped
     from {access.issues(staff)}
@@ -117,7 +117,7 @@ fn usual_start(first_in_books: Int, last_shipped: Int?, paid_through: Int?) -> I
   if paid_through is some(last) { max(next_to_ship, last + 1) } else { next_to_ship }
 }
 
-fn show(staff: Staff<Text>, edit tx: Tx, id: Int) -> Progress {
+fn show(staff: Staff, edit tx: Tx, id: Int) -> Progress {
   subscription = error.found(tx.find<Subscription>(access.subscriptions(staff), id))
   shares = tx.all<Promise>("""
     select share.issue, 1 as copies, share.usd, issue.shipped_on is not null as is_shipped
@@ -130,14 +130,14 @@ fn show(staff: Staff<Text>, edit tx: Tx, id: Int) -> Progress {
 
 data Filter is http.Query { reader_id: Int? = none }
 
-fn list_subscriptions(staff: Staff<Text>, filter: Filter, paging: Paging) -> Page<Subscription> {
+fn list_subscriptions(staff: Staff, filter: Filter, paging: Paging) -> Page<Subscription> {
   var rows = access.subscriptions(staff)
   if filter.reader_id is some(id) { rows = rows.where("reader_id = {id}") }
   db.page<Subscription>(rows, "id", paging.page())
 }
 
 // Takes a mistaken subscription off the books. Its row stays, as a record of what was entered.
-fn void(staff: Staff<Text>, edit tx: Tx, id: Int) {
+fn void(staff: Staff, edit tx: Tx, id: Int) {
   tx.must_change("update {access.subscriptions(staff)} set is_void = true where id = {id}")
   tx.execute("delete from {access.shares(staff)} where subscription_id = {id}")
 }
