@@ -1,6 +1,7 @@
 import keys
 import tasks
 import server/scenarios
+import server/test_db
 import ./scene { Person, add_account, add_issues, dollars, pounds, publisher, ship, with_server }
 
 with scenarios, Keys, keys.KeyChecks = scene.fake_keys()
@@ -124,5 +125,18 @@ test "deliveries are listed by issue and by shop" {
 
     listed = publisher().get("/deliveries?issue=2&shop_id={shops[1]}")
     expect listed.int_at("items.size") == 1 and listed.int_at("items.0.id") == 5
+  })
+}
+
+test "a shop can't fill the database by repeating its report under new idempotency keys" {
+  set_time_limit(5m)
+  with_server(() => {
+    (shop, id) = shop_with_copies()
+    ship(1)
+    for key in 0..1000 {
+      _ = scene.report(shop.client.with_header("idempotency-key", "{key}"), id, 30, 10)
+    }
+
+    expect test_db.rows("select 1 from acted_once").size <= 500
   })
 }
