@@ -140,3 +140,50 @@ test "a shop can't fill the database by repeating its report under new idempoten
     expect test_db.rows("select 1 from acted_once").size <= 500
   })
 }
+
+// This counts the library's tables too, and any that are added later.
+fn rows_in_database() -> Int {
+  counts = test_db.rows("""
+    select (xpath('//count/text()', query_to_xml('select count(*) from ' || tablename, true, true, '')))[1]
+    from pg_tables where schemaname = current_schema()
+    """)
+  counts.sum(count => count[0]?.to_int() else panic("a count is a number"))
+}
+
+test "a shop can catch up on 240 issues at once, but can't store over 500 rows in an hour" {
+  set_time_limit(5m)
+  with_server(() => {
+    add_issues(1, 240)
+    (shop, other) = (add_account("Antoine", "shop"), add_account("Halabi", "shop"))
+    var ids = List<Int>()
+    for issue in 1..=240 {
+      ship(issue)
+      ids.push(scene.deliver(shop.id, issue, 40, dollars("5")).int_at("id"))
+    }
+
+    others_id = scene.deliver(other.id, 1, 40, dollars("5")).int_at("id")
+    before = rows_in_database()
+    var statuses = List<Int>()
+    for round in 1..=3 {
+      client = scene.with_new_token("Antoine", shop.id)
+      for id in ids {
+        keyed = client.with_header("idempotency-key", "{round}-{id}")
+        statuses.push(scene.report(keyed, id, 30, 10).status())
+      }
+
+      expect client.get("/deliveries").status() == 200
+    }
+
+    expect 0 < rows_in_database() - before <= 500
+    expect statuses == List.filled(500, 200) + List.filled(220, 429)
+
+    // Nobody else is held up, and nor is the shop for long.
+    expect scene.report(other.client, others_id, 30, 10).status() == 200
+    for _ in 0..=500 {
+      expect scene.report(publisher(), ids[0], 30, 10).status() == 200
+    }
+
+    scenarios.wait(65m)
+    expect scene.report(scene.with_new_token("Antoine", shop.id), ids[0], 30, 10).status() == 200
+  })
+}

@@ -72,8 +72,7 @@ test "a key belongs to an account, whichever of its tokens sent it" {
     scene.add_issues(1, 1)
     (rima, samir) = (scene.add_account("Rima", "staff"), scene.add_account("Samir", "staff"))
     ids = [rima.id, rima.id, samir.id].map(account => {
-      token = publisher().post("/accounts/{account}/token", "").text_at("token")
-      clerk = scene.with_token("clerk", token).with_header("idempotency-key", "invoice-1")
+      clerk = scene.with_new_token("clerk", account).with_header("idempotency-key", "invoice-1")
       clerk.post("/entries", cost).int_at("id")
     })
 

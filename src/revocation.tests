@@ -35,8 +35,7 @@ test "no write is saved for someone who lost their token while they were sending
   with_server(() => {
     for write in every_write() {
       // Another account would change the ids that the writes name.
-      token = publisher().post("/accounts/1/token", "").text_at("token")
-      leaver = Person { id: 1, client: scene.with_token("Samir", token) }
+      leaver = Person { id: 1, client: scene.with_new_token("Samir", 1) }
       expect_refused_midway(leaver, loss, write.method, write.path, write.body)
       expect publisher().call(write.method, write.path, write.body).status() is 200 | 201 | 204
     }

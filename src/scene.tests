@@ -28,8 +28,11 @@ pub data Person { id: Int, client: TestClient }
 pub fn add_account(name: Str, role: Str) -> Person {
   body = json.object().text("name", name).text("role", role).finish()
   id = publisher().post("/accounts", body).int_at("id")
-  token = publisher().post("/accounts/{id}/token", "").text_at("token")
-  Person { id, client: with_token(name, token) }
+  Person { id, client: with_new_token(name, id) }
+}
+
+pub fn with_new_token(name: Str, account_id: Int) -> TestClient {
+  with_token(name, publisher().post("/accounts/{account_id}/token", "").text_at("token"))
 }
 
 pub fn add_staff() -> TestClient { add_account("Rima", "staff").client }
