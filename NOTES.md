@@ -45,6 +45,8 @@
   staff replace that with the rate obtained when the shop pays.
 - A report's sales and returns add up to the copies sent. Lost copies that aren't paid for are returns.
 - A shop can repeat its report, but can't change it until staff withdraw it.
+- A shop may send 500 reports an hour, and then gets 429. Each copy of the server counts by itself,
+  from when it started. Staff have no limit, and can report for the shop.
 - A shop's history is its reports on the latest six issues that it has reported on, added together.
   So each new report can move the estimates of other issues. Half a copy counts as returned.
 - A subscription has at most 240 issues, and a delivery a million copies. A payment or a delivery

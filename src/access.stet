@@ -8,6 +8,7 @@ import sql { Row }
 import server/auth
 import server/db { Tx }
 import server/http
+import server/rate
 import server/row_ids
 import server/tables
 import server/verbs
@@ -84,8 +85,18 @@ pub Publisher is verbs.Caller<User> {
 // Staff have no `shop_id`.
 pub check ShopOrStaff { shop_id: Int? }
 
+// A write's idempotency key is stored for a day, so with no limit a shop could fill the disk.
+const shop_writes = rate.Rate { name: "shop_writes", n: 500, per: 1h }
+
 pub ShopOrStaff is verbs.Caller<User> {
   checks = ["token"]
+
+  fn enter(by: http.MaybeStaff<User>, request: http.Request) {
+    if by.staff is none and request.method is not "GET" | "HEAD" {
+      rate.enforce(shop_writes, account_name(by.caller.id))
+    }
+  }
+
   fn admit(take by: http.MaybeStaff<User>, _given: (), edit tx: Tx) -> ShopOrStaff {
     user = by.caller.id
     must_still_have_token(user, edit tx)
