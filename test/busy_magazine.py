@@ -7,6 +7,7 @@ import os
 import random
 import subprocess
 import time
+import timeit
 import urllib.error
 import urllib.request
 import uuid
@@ -116,6 +117,21 @@ def timed(name, work):
     return result
 
 
+def check_bulk_reader():
+    """An airline takes 300 copies, and pays for them two issues at a time."""
+    before = call("GET", "/reports/renewals")
+    reader = call("POST", "/readers", {"name": "An airline"})["id"]
+    starts = list(range(1, SHIPPED, 2))
+    with ThreadPoolExecutor(4) as clerks:
+        list(clerks.map(lambda at: subscribe(reader, 2, at, 900_000, 90_000), starts * 300))
+
+    after = timed("renewals with a bulk reader", lambda: call("GET", "/reports/renewals"))
+    assert after["due"] == before["due"] + len(starts)
+    assert after["renewed"] == before["renewed"] + len(starts) - 1
+    best = min(timeit.repeat(lambda: call("GET", "/reports/renewals"), number=1, repeat=3))
+    assert best < 2, f"the renewals report took {best:.1f} s"
+
+
 def main():
     for port in PORTS:
         start(port)
@@ -143,6 +159,7 @@ def main():
     assert sum(issue["subscriptions"] for issue in issues) == owed["earned"]
     assert sum(issue["profit"] for issue in issues) == owed["earned"] + newsstand + 10**7
     assert 0 < renewals["renewed"] < renewals["due"]
+    check_bulk_reader()
 
 
 try:
