@@ -128,8 +128,11 @@ def check_bulk_reader():
     after = timed("renewals with a bulk reader", lambda: call("GET", "/reports/renewals"))
     assert after["due"] == before["due"] + len(starts)
     assert after["renewed"] == before["renewed"] + len(starts) - 1
-    best = min(timeit.repeat(lambda: call("GET", "/reports/renewals"), number=1, repeat=3))
-    assert best < 2, f"the renewals report took {best:.1f} s"
+
+    # Each takes about a tenth of a second, unless its work grows faster than the rows do.
+    for report in ["owed", "owed/readers", "profit", "profit/1", "renewals"]:
+        best = min(timeit.repeat(lambda: call("GET", f"/reports/{report}"), number=1, repeat=3))
+        assert best < 2, f"the {report} report took {best:.1f} s"
 
 
 def main():
