@@ -32,9 +32,12 @@ data Renewals is Json { overall: Flat<Outcome>, issues: List<IssueOutcome> }
 fn show(publisher: Publisher, edit tx: Tx) -> Renewals {
   subscriptions = access.subscriptions(publisher.staff).where("not is_void")
 
-  // A reader with several copies that end together is due once. A sequel has to start later as well
-  // as end later, or a second copy that was bought for longer would pass for a renewal. But any
-  // subscription that ends later can keep the reader from missing an issue.
+  // A reader with several copies that end together is due once. Those are merged before the join,
+  // or it would pair each of a bulk reader's copies with each of the later ones.
+  //
+  // A sequel has to start later as well as end later, or a second copy that was bought for longer
+  // would pass for a renewal. But any subscription that ends later can keep the reader from missing
+  // an issue.
   endings = tx.all<Ending>("""
     select last_issue, count(*) as due,
       count(*) filter (where sequel_from <= last_issue + 1) as renewed,
@@ -42,7 +45,9 @@ fn show(publisher: Publisher, edit tx: Tx) -> Renewals {
     from (
       select ended.last_issue, min(later.first_issue) as later_from,
         min(later.first_issue) filter (where later.first_issue > ended.first_issue) as sequel_from
-      from {subscriptions} ended
+      from (
+        select reader_id, last_issue, min(first_issue) as first_issue
+        from {subscriptions} group by reader_id, last_issue) ended
       join {access.issues(publisher.staff)} on issue.number = ended.last_issue
       left join {subscriptions} later
         on later.reader_id = ended.reader_id and later.last_issue > ended.last_issue
