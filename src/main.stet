@@ -31,16 +31,26 @@ fn add_routes(edit router: http.Router<User>) {
       or route.text == "GET /healthz"
   }
 
+  // Only the route that makes a token may ignore an idempotency key. One that does has to come
+  // after the others, and no other route comes after them.
+  claim before verbs.Verbs.change(_, _, _, key) {
+    key is not :ignored or add_routes_that_count_retries_once returned _
+  }
+
+  claim before http.Router.adds(_, route, _) {
+    if add_routes_that_count_retries_once returned _ { route.text == "POST /accounts/:id/token" }
+  }
+
+  // Each of these would be a way around that.
+  claim http.Router.ignore_idempotency_keys never called
+  claim verbs.Verbs.write never called and verbs.Verbs.write_stream never called
+  claim verbs.Verbs.change_after never called and verbs.Verbs.change_then never called
+
   add_routes_that_count_retries_once(edit router)
   accounts.add_token_route(edit router)
 }
 
-// New routes go here.
 fn add_routes_that_count_retries_once(edit router: http.Router<User>) {
-  claim before verbs.Verbs.change(_, _, _, key) { key is not :ignored }
-  claim http.Router.ignore_idempotency_keys never called
-  claim verbs.Verbs.write never called  // It doesn't look at the idempotency key.
-
   accounts.add_routes(edit router)
   issues.add_routes(edit router)
   readers.add_routes(edit router)
