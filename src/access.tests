@@ -5,6 +5,7 @@ import server/scenarios
 import server/test_db
 import server/two_worlds
 import ./scene { dollars, publisher, with_server }
+import ./writes { stored_rows }
 
 with scenarios, Keys, keys.KeyChecks = scene.fake_keys()
 
@@ -76,12 +77,19 @@ test "each route keeps shops apart, and keeps the reports for the publisher" {
   access_test.run(with_magazine, set_up_shop, read_rows: test_db.rows)
 }
 
-test "only staff add issues" {
+// The test above can't watch the rows around these two, since each request only works once.
+test "only staff add or ship issues, and anyone else's try changes nothing" {
+  (path, body, status) =
+    each(("/issues", `{"title":"Spring"}`, 201), ("/issues/1/shipment", `{}`, 200))
   with_server(() => {
-    body = `{"title":"Spring"}`
-    expect scenarios.anonymous().post("/issues", body).status() == 401
-    expect scene.add_account("Antoine", "shop").client.post("/issues", body).status() == 403
-    expect scene.add_staff().post("/issues", body).status() == 201
+    scene.add_issues(1, 1)
+    shop = scene.add_account("Antoine", "shop")
+    _ = scene.deliver(shop.id, 1, 4, dollars("5"))
+    before = stored_rows()
+    expect scenarios.anonymous().post(path, body).status() == 401
+    expect shop.client.post(path, body).status() == 403
+    expect stored_rows() == before
+    expect scene.add_staff().post(path, body).status() == status
   })
 }
 
