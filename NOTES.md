@@ -16,12 +16,12 @@
 
 ## Rules that must always hold
 1. Subscription money earned plus money still unearned equals money received, to the cent.
-2. A payment keeps the dollar value that it had at the rate recorded on receipt.
+2. A subscription, advertisement or cost keeps the dollar value that it had at its recorded rate.
 3. An issue earns nothing until it ships.
 4. Once a shop reports, its real returns count, and the estimate doesn't.
 5. No shop is counted as selling or returning more copies than it was sent.
 6. A shop sees and reports only its own copies, and only the publisher sees the reports.
-7. A request that's sent again under the same idempotency key isn't counted twice.
+7. A request that an account sends again within a day, under its idempotency key, isn't counted twice.
 8. A subscription that isn't void has exactly one share for each issue that it promises.
 9. A token that's been revoked or replaced does nothing more, even in a request that was half sent.
 

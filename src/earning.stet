@@ -132,13 +132,14 @@ pub fn statement(is_shipped: Bool, paid: Payments, sales: [Sale]) -> Statement {
       == sales.sum(sale => if sale.basis == :reported { 0 } else { sale.usd.units })
   }
 
-  // No guess is passed off as confirmed: what isn't marked as estimated is what shops reported.
+  // What isn't marked as estimated is for copies that shops reported. Their rate in pounds may
+  // still be the one that's expected.
   claim if is_shipped {
     result.newsstand.units - result.estimated.units
       == sales.sum(sale => if sale.basis == :reported { sale.usd.units } else { 0 })
   }
 
-  // Once every shop has reported, nothing is a guess.
+  // Once every shop has reported, nothing is marked as estimated.
   claim if sales.all(sale => sale.basis == :reported) { result.estimated == 0 }
 
   Payments { subscriptions, advertising, costs } = paid

@@ -108,7 +108,7 @@ fn usual_start(first_in_books: Int, last_shipped: Int?, paid_through: Int?) -> I
   claim if last_shipped is some(last) { result > last }
   claim if paid_through is some(last) { result > last }
 
-  // Nor do they miss one that they could have had.
+  // It's the earliest such issue after their last. A gap before their last isn't filled.
   claim result == first_in_books
     or (last_shipped is some(shipped) and result == shipped + 1)
     or (paid_through is some(paid) and result == paid + 1)
