@@ -9,10 +9,22 @@
   issue missed. A reader who returns after a gap is counted apart.
 - **Is a reader due when a second copy ends, and the first goes on?** We count them as due, so a
   dropped second copy lowers the renewal rate. They've missed no issue, so they can't have come back.
+  With issues 1-6 and 2-3, the rate is 0% once 3 ships. They could instead be due only after 6.
 - **What is a new shop expected to return?** It has no history, so we use the other shops'. Before
   any shop has reported, we assume half.
 - **May a shop learn how many deliveries there are?** It sees nothing of what's in another's, but the
-  gaps between its own ids count them. We took that to be harmless.
+  gaps between its own ids count them. We took that to be harmless. Random ids would hide it.
+- **Should a subscription fill a gap, or start from the day it was paid?** It does neither. If a reader
+  has 1-3 and 4-6, and staff void the first and enter it again, it becomes 7-9. One that's entered after
+  an issue ships misses that issue, even if it was paid before. In both cases staff have to give a
+  `first_issue`. The start could instead be the first issue since the payment that the reader lacks.
+- **Should a shop's payment be recorded?** It isn't, so nothing tells an expected rate from one that was
+  obtained. Reported sales of 150.00 show nothing as `estimated`, and yet become 75.00 if the rate has
+  doubled when the shop pays. Recording the payment would let them be an estimate until then.
+- **Should changing ADMIN_TOKEN end every way in as account 1?** A token that was made for that account
+  goes on working, and no list shows that there is one. Account 1 could be refused stored tokens.
+- **Should the first issue's number be correctable?** It isn't, and it's 1 if it's left out. Issues
+  that have nothing entered against them could be made removable.
 
 ## Rules that must always hold
 1. Subscription money earned plus money still unearned equals money received, to the cent.
@@ -51,4 +63,7 @@
   So each new report can move the estimates of other issues. Half a copy counts as returned.
 - A subscription has at most 240 issues, and a delivery a million copies. A payment or a delivery
   is worth at most ten million dollars. Amounts and rates have at most two decimal places.
-- ADMIN_TOKEN always signs in as account 1. To revoke it, change the setting.
+- Replacing a reader's details without an `address` clears the address.
+- ADMIN_TOKEN always signs in as account 1. To revoke it, change the setting. `DELETE /accounts/1/token`
+  only revokes a token that was made for that account, so after a leak do both.
+- `/healthz` says that the server is up, and doesn't ask the database.
