@@ -73,6 +73,11 @@ pub fn subscribe(reader_id: Int, issues: Int, paid: Str, first_issue: Int? = non
   publisher().post("/subscriptions", subscription_json(reader_id, issues, paid, first_issue))
 }
 
+pub fn expect_first_issue_needed(reply: Reply, lacked: Int) {
+  expect reply.status() == 409 and reply.text_at("code") == "first_issue_needed"
+  expect reply.text_at("error").contains("issue {lacked} ")
+}
+
 pub fn enter(kind: Str, issue: Int, paid: Str) -> Reply {
   entry = json.object().text("kind", kind).int("issue", issue).text("description", "An entry")
   publisher().post("/entries", entry.raw("paid", paid).finish())
