@@ -128,6 +128,12 @@ fn Books.subscribe(edit self, reader: Int, chosen: Int?, issues: Int, paid: Cash
     if held.reader == reader { usual = max(usual, held.last + 1) }
   }
 
+  lacked = range_of(@shipped + 1, usual - 1).filter(issue => not @holds(reader, issue))
+  if chosen is none and lacked.first() is some(earliest) {
+    scene.expect_first_issue_needed(reply, earliest)
+    return
+  }
+
   first = chosen else usual
   if first < 1 {
     expect reply.status() == 409
@@ -464,10 +470,15 @@ test "the reports agree with the model after each kind of correction, and each t
   ])
 }
 
+// The first and last issue of each subscription that there could be, up to this issue.
+fn runs_within(issues: Int) -> List<(Int, Int)> {
+  range_of(1, issues).flat_map(first => range_of(first, issues).map(last => (first, last)))
+}
+
 // Generated histories seldom give one reader several subscriptions that overlap or nearly meet.
 test "renewals agree with the model for any three subscriptions within five issues" {
   set_time_limit(5m)
-  runs = range_of(1, 5).flat_map(first => range_of(first, 5).map(last => (first, last)))
+  runs = runs_within(5)
   one = each(0..runs.size)
   with_server(() => {
     var holdings = List<[Int; 3]>()
@@ -485,5 +496,26 @@ test "renewals agree with the model for any three subscriptions within five issu
 
       books.expect_renewals()
     }
+  })
+}
+
+test "a start agrees with the model after any two subscriptions within four issues" {
+  set_time_limit(5m)
+  runs = runs_within(4)
+  (shipped, is_first_void) = (each(0..=4), each(false, true))
+  holdings = runs.flat_map(one => runs.map(two => [one, two]))
+  with_server(() => {
+    var books = empty_books(readers: holdings.size)
+    for _ in 0..shipped { books.act(:ship) }
+    for reader, held in holdings {
+      for (first, last) in held {
+        books.subscribe(reader, first, last - first + 1, :dollars(10))
+      }
+
+      if is_first_void { books.act(:void_subscription(1)) }
+      books.subscribe(reader, none, 2, :dollars(10))
+    }
+
+    books.expect_owed()
   })
 }

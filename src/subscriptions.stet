@@ -92,28 +92,40 @@ fn starting_issue(staff: Staff, edit tx: Tx, new: NewSubscription) -> Int {
     return chosen
   }
 
-  paid_through = tx.one<Int>("""
-    select last_issue from {access.subscriptions(staff)}
+  held = tx.all<Run>("""
+    select distinct first_issue, last_issue from {access.subscriptions(staff)}
     where reader_id = {new.reader_id} and not is_void
-    order by last_issue desc limit 1
+      and last_issue > {so_far.last_shipped else first - 1}
     """)
-  usual_start(first, so_far.last_shipped, paid_through)
+  usual_start(first, so_far.last_shipped, held)
 }
 
-fn usual_start(first_in_books: Int, last_shipped: Int?, paid_through: Int?) -> Int {
+// The issues that one subscription promises.
+data Run is Row { first_issue: Int, last_issue: Int } where first_issue <= last_issue
+
+spec fn is_promised(held: [Run], issue: Int) -> Bool {
+  any run in held { run.first_issue <= issue <= run.last_issue }
+}
+
+spec fn has_shipped(last_shipped: Int?, issue: Int) -> Bool {
+  last_shipped is some(last) and issue <= last
+}
+
+// `held` has each of the reader's subscriptions that hasn't ended, in any order.
+fn usual_start(first_in_books: Int, last_shipped: Int?, held: [Run]) -> Int {
   require if last_shipped is some(last) { last >= first_in_books }
 
   // The reader isn't sold an issue that will never ship, has shipped, or is already theirs.
-  claim result >= first_in_books
-  claim if last_shipped is some(last) { result > last }
-  claim if paid_through is some(last) { result > last }
+  claim result >= first_in_books and not has_shipped(last_shipped, result)
+  claim every run in held { result > run.last_issue }
 
-  // It's the earliest such issue after their last. A gap before their last isn't filled.
-  claim result == first_in_books
-    or (last_shipped is some(shipped) and result == shipped + 1)
-    or (paid_through is some(paid) and result == paid + 1)
+  // They don't miss an issue while they wait for it to start.
+  claim every issue in first_in_books..result {
+    has_shipped(last_shipped, issue) or is_promised(held, issue)
+  }
 
   next_to_ship = if last_shipped is some(last) { last + 1 } else { first_in_books }
+  paid_through = held.map(run => run.last_issue).max()
   if paid_through is some(last) { max(next_to_ship, last + 1) } else { next_to_ship }
 }
 
