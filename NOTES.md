@@ -14,10 +14,6 @@
   any shop has reported, we assume half.
 - **May a shop learn how many deliveries there are?** It sees nothing of what's in another's, but the
   gaps between its own ids count them. We took that to be harmless. Random ids would hide it.
-- **Should a subscription fill a gap, or start from the day it was paid?** It does neither. If a reader
-  has 1-3 and 4-6, and staff void the first and enter it again, it becomes 7-9. One that's entered after
-  an issue ships misses that issue, even if it was paid before. In both cases staff have to give a
-  `first_issue`. The start could instead be the first issue since the payment that the reader lacks.
 - **Should a shop's payment be recorded?** It isn't, so nothing tells an expected rate from one that was
   obtained. Reported sales of 150.00 show nothing as `estimated`, and yet become 75.00 if the rate has
   doubled when the shop pays. Recording the payment would let them be an estimate until then.
@@ -36,16 +32,20 @@
 7. A request that an account sends again within a day, under its idempotency key, isn't counted twice.
 8. A subscription that isn't void has exactly one share for each issue that it promises.
 9. A token that's been revoked or replaced does nothing more, even in a request that was half sent.
+10. A subscription whose start staff didn't choose never leaps over an unshipped issue that the reader
+    lacks when it's entered.
 
 ## Other rules
 - Issues are numbered one after another, from any first number, and ship in that order.
 - Only the latest shipment can be undone, and only while no shop has a report on that issue.
-- No payment or shipment may be dated in the future. A payment's date doesn't affect any report.
-- A subscription starts with the next issue to ship, or after the reader's last if that's later.
+- No payment or shipment may be dated in the future. A payment's date doesn't affect any report,
+  or where a subscription starts.
+- A gap in a reader's issues counts whether or not those issues have been added. A void subscription
+  promises nothing. Every other refusal comes before `first_issue_needed`.
 - Staff may choose another start, back to the first issue in the books. A share of an issue that has
   shipped is earned at once, and an overlap with another subscription is a second copy.
 - A subscription's odd cents go to its last issues. It may be free, and then still owes copies.
-- Voiding a subscription doesn't move the reader's later ones.
+- Voiding a subscription doesn't move the reader's later ones, and undoing a shipment moves none.
 - A reader is due to renew when a subscription's last issue ships, so the latest issue's rate can
   still rise. Copies that end together are due once. A renewal has to start later and end later.
 - Every cost belongs to an issue, so overheads go to the one in preparation. A cost counts at once,

@@ -1,7 +1,10 @@
 // A subscription whose start staff didn't choose never leaps over an issue that the reader lacks.
+import json
 import keys
+import tasks
 import server/scenarios { Reply }
-import ./scene { add_issues, add_reader, dollars, publisher, subscribe, with_server }
+import ./scene { add_issues, add_reader, dollars, publisher, ship, subscribe, with_server }
+import ./writes { Write, stored_rows }
 
 with scenarios, Keys, keys.KeyChecks = scene.fake_keys()
 
@@ -33,5 +36,119 @@ test "a subscription that's voided and entered again doesn't jump past its renew
     expect issues_of(subscribe(nour, 3, dollars("90"), 1)) == (1, 3)
     expect owed() == ["180.00", "6"]
     expect issues_of(subscribe(nour, 3, dollars("90"))) == (7, 9)
+  })
+}
+
+test "a subscription that's entered again can begin with an issue that has shipped" {
+  with_server(() => {
+    add_issues(1, 6)
+    nour = add_reader("Nour")
+    mistake = subscribe(nour, 3, dollars("900")).int_at("id")
+    _ = subscribe(nour, 3, dollars("90"))
+    ship(1)
+    void(mistake)
+
+    scene.expect_first_issue_needed(subscribe(nour, 3, dollars("90")), 2)
+    corrected = subscribe(nour, 3, dollars("90"), 1)
+    expect figures(corrected, ["earned", "unearned", "copies_owed"]) == ["30.00", "60.00", "2"]
+  })
+}
+
+// Adds a reader with a subscription for each first and last issue.
+fn reader_of(name: Str, runs: [(Int, Int)]) -> Int {
+  reader = add_reader(name)
+  for (first, last) in runs {
+    expect issues_of(subscribe(reader, last - first + 1, dollars("20"), first)) == (first, last)
+  }
+
+  reader
+}
+
+fn subscribe_paid_on(reader: Int, issues: Int, day: Str) -> Reply {
+  body = json.object().int("reader_id", reader).int("issues", issues).raw("paid", dollars("20"))
+  publisher().post("/subscriptions", body.text("paid_on", day).finish())
+}
+
+test "a missed issue is no reason to refuse once it has shipped" {
+  with_server(() => {
+    add_issues(1, 6)
+    karim = reader_of("Karim", [(1, 2), (5, 6)])
+    for number in 1..=3 { ship(number) }
+    scene.expect_first_issue_needed(subscribe(karim, 2, dollars("20")), 4)
+    ship(4)
+    expect issues_of(subscribe(karim, 2, dollars("20"))) == (7, 8)
+  })
+}
+
+test "a gap is the reader's own, may be in issues that haven't been added, and is refused last" {
+  with_server(() => {
+    add_issues(1, 6)
+    karim = reader_of("Karim", [(1, 4), (2, 3), (5, 6)])
+    expect issues_of(subscribe(karim, 2, dollars("20"))) == (7, 8)
+
+    rima = reader_of("Rima", [(1, 7), (9, 10)])
+    scene.expect_first_issue_needed(subscribe(rima, 2, dollars("20")), 8)
+    scene.expect_first_issue_needed(subscribe_paid_on(rima, 2, "2026-12-24"), 8)
+    tomorrow = subscribe_paid_on(rima, 2, "2027-03-02")
+    expect tomorrow.status() == 400 and tomorrow.text_at("field") == "paid_on"
+    expect subscribe_paid_on(rima, 2, "0000-01-01").status() == 400
+    expect subscribe(rima, 2, dollars("10000000.01")).status() == 400
+  })
+}
+
+test "the day of payment doesn't decide the start" {
+  with_server(() => {
+    add_issues(1, 6)
+    nour = add_reader("Nour")
+    mistake = subscribe(nour, 3, dollars("900")).int_at("id")
+    ship(1)
+    void(mistake)
+    expect issues_of(subscribe_paid_on(nour, 3, "2026-12-24")) == (2, 4)
+  })
+}
+
+test "a gap is counted from where the books begin, however far off the reader's last issue is" {
+  with_server(() => {
+    add_issues(1047, 1047)
+    nour = reader_of("Nour", [(1_000_000, 1_000_239)])
+    scene.expect_first_issue_needed(subscribe(nour, 2, dollars("20")), 1047)
+  })
+}
+
+test "a refusal saves nothing, and leaves its idempotency key for the corrected request" {
+  with_server(() => {
+    add_issues(1, 1)
+    nour = reader_of("Nour", [(4, 6)])
+    body = scene.subscription_json(nour, 3, dollars("90"))
+    write = Write { method: "POST", path: "/subscriptions", body }
+    before = stored_rows()
+    scene.expect_first_issue_needed(write.send("receipt-1"), 1)
+    expect stored_rows() == before
+
+    chosen = Write { ..write, body: scene.subscription_json(nour, 3, dollars("90"), 1) }
+    expect issues_of(chosen.send("receipt-1")) == (1, 3)
+  })
+}
+
+test "clerks who race to fill a gap and to renew leave the reader with each issue once" {
+  set_time_limit(5m)
+  with_server(() => {
+    add_issues(1, 1)
+    nour = reader_of("Nour", [(4, 6)])
+    replies = simulate(only: [], () => tasks.map_index(3, clerk => {
+      subscribe(nour, 3, dollars("90"), if clerk == 0 { 1 } else { none })
+    }))
+
+    var starts = List<Int>()
+    for reply in replies {
+      if reply.status() == 201 {
+        starts.push(reply.int_at("first_issue"))
+      } else {
+        scene.expect_first_issue_needed(reply, 1)
+      }
+    }
+
+    expect replies[0].status() == 201 and starts.sorted() == [1, 7, 10][..starts.size]
+    expect owed()[1] == "{3 + 3 * starts.size}"
   })
 }

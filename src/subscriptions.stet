@@ -75,7 +75,7 @@ fn subscribe(staff: Staff, edit tx: Tx, new: NewSubscription) -> Created<Progres
 data IssuesSoFar is Row { first: Int?, last_shipped: Int? }
 
 // Unless staff choose, that's the next issue to ship, or the one after those that the reader has
-// already paid for.
+// already paid for. If they lack one before that, either could be meant, so staff have to choose.
 fn starting_issue(staff: Staff, edit tx: Tx, new: NewSubscription) -> Int {
   so_far = row.required(tx.one<IssuesSoFar>("""
     select min(number) as first, max(number) filter (where shipped_on is not null) as last_shipped
@@ -97,7 +97,14 @@ fn starting_issue(staff: Staff, edit tx: Tx, new: NewSubscription) -> Int {
     where reader_id = {new.reader_id} and not is_void
       and last_issue > {so_far.last_shipped else first - 1}
     """)
-  usual_start(first, so_far.last_shipped, held)
+  usual_start(first, so_far.last_shipped, held) catch Gap { issue } {
+    // Every other refusal comes first, and the database has one of its own, for the year 0.
+    if new.paid_on is some(day) { _ = tx.one<Date>("select {day}::date") }
+    fail error.conflict(
+      "The reader lacks issue {issue} but has a later one, so give a first_issue.",
+      code: "first_issue_needed",
+    )
+  }
 }
 
 // The issues that one subscription promises.
@@ -111,22 +118,49 @@ spec fn has_shipped(last_shipped: Int?, issue: Int) -> Bool {
   last_shipped is some(last) and issue <= last
 }
 
+spec fn lacks_none_before(first_in_books: Int, last_shipped: Int?, held: [Run], end: Int) -> Bool {
+  every issue in first_in_books..end {
+    has_shipped(last_shipped, issue) or is_promised(held, issue)
+  }
+}
+
+// The reader lacks this issue, but has a later one.
+data Gap { issue: Int }
+
 // `held` has each of the reader's subscriptions that hasn't ended, in any order.
 fn usual_start(first_in_books: Int, last_shipped: Int?, held: [Run]) -> Int {
   require if last_shipped is some(last) { last >= first_in_books }
 
   // The reader isn't sold an issue that will never ship, has shipped, or is already theirs.
-  claim result >= first_in_books and not has_shipped(last_shipped, result)
-  claim every run in held { result > run.last_issue }
-
-  // They don't miss an issue while they wait for it to start.
-  claim every issue in first_in_books..result {
-    has_shipped(last_shipped, issue) or is_promised(held, issue)
+  claim if succeeds {
+    result >= first_in_books and not has_shipped(last_shipped, result)
   }
 
-  next_to_ship = if last_shipped is some(last) { last + 1 } else { first_in_books }
-  paid_through = held.map(run => run.last_issue).max()
-  if paid_through is some(last) { max(next_to_ship, last + 1) } else { next_to_ship }
+  claim if succeeds {
+    every run in held { result > run.last_issue }
+  }
+
+  // They don't miss an issue while they wait for it to start.
+  claim if succeeds {
+    lacks_none_before(first_in_books, last_shipped, held, result)
+  }
+
+  // It only fails for a gap that's still to ship, and names the earliest.
+  claim if fails Gap { issue } {
+    issue >= first_in_books
+      and not has_shipped(last_shipped, issue)
+      and not is_promised(held, issue)
+      and (any run in held { run.last_issue > issue })
+      and lacks_none_before(first_in_books, last_shipped, held, issue)
+  }
+
+  var start = if last_shipped is some(last) { last + 1 } else { first_in_books }
+  for run in held.sorted_by(run => run.first_issue) {
+    if run.first_issue > start { fail Gap { issue: start } }
+    start = max(start, run.last_issue + 1)
+  }
+
+  start
 }
 
 fn show(staff: Staff, edit tx: Tx, id: Int) -> Progress {
