@@ -22,6 +22,8 @@ pub Role is Row
 
 // Who sent a request. There's no `token_hash` if they used the admin's token.
 pub type User { account_id: Int, token_hash: [u8; 32]? }
+  // No stored token signs in as account 1, since it would outlive a change of the setting.
+  claim (@account_id == 1) == (@token_hash is none)
 
 // An idempotency key belongs to this, so it's the same for each of an account's tokens.
 fn account_name(user: User) -> Text { "{user.account_id}" }
