@@ -33,9 +33,9 @@ fn expect_refused_midway(person: Person, loss: Loss, method: Str, path: Str, bod
 test "no write is saved for someone who lost their token while they were sending it" {
   loss = each(Loss.all)
   with_server(() => {
-    for write in every_write() {
-      // Another account would change the ids that the writes name.
-      leaver = Person { id: 1, client: scene.with_new_token("Samir", 1) }
+    id = scene.add_account("Samir", "publisher").id
+    for write in every_write(shop_id: id + 1) {
+      leaver = Person { id, client: scene.with_new_token("Samir", id) }
       expect_refused_midway(leaver, loss, write.method, write.path, write.body)
       expect publisher().call(write.method, write.path, write.body).status() is 200 | 201 | 204
     }
@@ -50,7 +50,7 @@ test "no role can read or write with a token that it lost while it was sending t
     ("staff", "GET", "/readers", ""),
     ("staff", "POST", "/readers", `{"name":"Nour"}`),
     ("publisher", "GET", "/reports/profit", ""),
-    ("publisher", "POST", "/accounts/1/token", ""),
+    ("publisher", "POST", "/accounts/2/token", ""),
   )
   with_server(() => {
     scene.add_issues(1, 1)

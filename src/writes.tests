@@ -17,14 +17,15 @@ pub const advertisement: Str =
   `{"kind":"advertisement","issue":1,"description":"Bank","paid":{"amount":9,"currency":"USD"}}`
 
 // This uses each route that writes, but for the one that makes a token. Later writes replace or
-// undo the earlier ones, so it shows if an earlier one runs again.
-pub fn every_write() -> List<Write> {
+// undo the earlier ones, so it shows if an earlier one runs again. The first adds a shop, whose id
+// will be `shop_id`.
+pub fn every_write(shop_id: Int = 2) -> List<Write> {
   price = dollars("5")
-  delivery = json.object().int("shop_id", 2).int("issue", 1).int("copies", 4).raw("price", price)
+  delivery = json.object().int("shop_id", shop_id).int("issue", 1).int("copies", 4).raw("price", price)
   terms = json.object().int("copies", 5).raw("price", price)
   [
     Write { method: "POST", path: "/accounts", body: `{"name":"Antoine","role":"shop"}` },
-    Write { method: "DELETE", path: "/accounts/2/token" },
+    Write { method: "DELETE", path: "/accounts/{shop_id}/token" },
     Write { method: "POST", path: "/issues", body: `{"title":"Spring"}` },
     Write { method: "PATCH", path: "/issues/1", body: `{"title":"Summer"}` },
     Write { method: "POST", path: "/readers", body: `{"name":"Nour"}` },
