@@ -17,8 +17,6 @@
 - **Should a shop's payment be recorded?** It isn't, so nothing tells an expected rate from one that was
   obtained. Reported sales of 150.00 show nothing as `estimated`, and yet become 75.00 if the rate has
   doubled when the shop pays. Recording the payment would let them be an estimate until then.
-- **Should changing ADMIN_TOKEN end every way in as account 1?** A token that was made for that account
-  goes on working, and no list shows that there is one. Account 1 could be refused stored tokens.
 - **Should the first issue's number be correctable?** It isn't, and it's 1 if it's left out. Issues
   that have nothing entered against them could be made removable.
 
@@ -34,6 +32,7 @@
 9. A token that's been revoked or replaced does nothing more, even in a request that was half sent.
 10. A subscription whose start staff didn't choose never leaps over an unshipped issue that the reader
     lacks when it's entered.
+11. Once ADMIN_TOKEN is changed, nothing but the new one signs in as account 1.
 
 ## Other rules
 - Issues are numbered one after another, from any first number, and ship in that order.
@@ -64,6 +63,4 @@
 - A subscription has at most 240 issues, and a delivery a million copies. A payment or a delivery
   is worth at most ten million dollars. Amounts and rates have at most two decimal places.
 - Replacing a reader's details without an `address` clears the address.
-- ADMIN_TOKEN always signs in as account 1. To revoke it, change the setting. `DELETE /accounts/1/token`
-  only revokes a token that was made for that account, so after a leak do both.
 - `/healthz` says that the server is up, and doesn't ask the database.

@@ -29,7 +29,8 @@ pub type User { account_id: Int, token_hash: [u8; 32]? }
 fn account_name(user: User) -> Text { "{user.account_id}" }
 
 // The first migration adds this account, which is a publisher's.
-const admin = User { account_id: 1, token_hash: none }
+pub const admin_id = 1
+const admin = User { account_id: admin_id, token_hash: none }
 
 data TokenOwner is Row { id: Int, role: Role }
 
@@ -52,6 +53,7 @@ pub fn sign_in(request: http.SignInRequest, admin_token: keys.Key) -> auth.SignI
 
 fn find_user(take token_hash: [u8; 32]) -> auth.LookupResult<User> {
   owner = Accounts.whole().find_by_token<TokenOwner>("token_hash", token_hash) else return :unknown
+  if owner.id == admin_id { return :unknown }
   :found(User { account_id: owner.id, token_hash }, Int(owner.role))
 }
 

@@ -1,4 +1,5 @@
 // The publisher adds accounts for staff and for shops, and hands out their tokens.
+import error
 import json { Json }
 import sql { Row }
 import server/auth
@@ -43,12 +44,21 @@ fn list_shops(staff: Staff, paging: Paging) -> Page<Account> {
 // The account's last token stops working.
 fn replace_token(publisher: Publisher, edit tx: Tx, id: Int) -> http.Response {
   token = auth.new_token()
-  tx.must_change(
-    "update {access.accounts(publisher)} set token_hash = {token.hash} where id = {id}"
-  )
+  store_token(publisher, edit tx, id, token.hash)
   http.json_with_token(201, "token", token)
 }
 
 fn revoke_token(publisher: Publisher, edit tx: Tx, id: Int) {
-  tx.must_change("update {access.accounts(publisher)} set token_hash = null where id = {id}")
+  store_token(publisher, edit tx, id, none)
+}
+
+fn store_token(publisher: Publisher, edit tx: Tx, id: Int, hash: [u8; 32]?) {
+  if id == access.admin_id {
+    fail error.conflict(
+      "This account's token is a setting. To replace or revoke it, change ADMIN_TOKEN and restart.",
+      code: "admin_token_is_a_setting",
+    )
+  }
+
+  tx.must_change("update {access.accounts(publisher)} set token_hash = {hash} where id = {id}")
 }

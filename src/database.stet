@@ -160,5 +160,7 @@ pub Migrations is db.Schema {
         """,
     ),
     db_rules.on_delete("report_is_kept", "delivery", "old.returned is null"),
+    // Sign-in refuses this token, but an older build would take it again.
+    db.step("erase_admin_token", "update account set token_hash = null where id = 1").ignorable(),
   ]
 }

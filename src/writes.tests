@@ -21,7 +21,8 @@ pub const advertisement: Str =
 // will be `shop_id`.
 pub fn every_write(shop_id: Int = 2) -> List<Write> {
   price = dollars("5")
-  delivery = json.object().int("shop_id", shop_id).int("issue", 1).int("copies", 4).raw("price", price)
+  delivery =
+    json.object().int("shop_id", shop_id).int("issue", 1).int("copies", 4).raw("price", price)
   terms = json.object().int("copies", 5).raw("price", price)
   [
     Write { method: "POST", path: "/accounts", body: `{"name":"Antoine","role":"shop"}` },
