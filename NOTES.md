@@ -1,24 +1,7 @@
 # Notes
 
 ## Open questions about the spec
-- **Refunds.** The spec's equation has no place for money that's given back, so there are no refunds
-  or cancellations. An entry that was a mistake can be voided, which takes all of it off the books.
-  If readers do get money back, that needs a fourth term in the equation.
-- **Which currency are the books in?** The spec says "to the cent", so they're in US dollars.
-- **What counts as a renewal?** We took it to be a later subscription that leaves the reader with no
-  issue missed. A reader who returns after a gap is counted apart.
-- **Is a reader due when a second copy ends, and the first goes on?** We count them as due, so a
-  dropped second copy lowers the renewal rate. They've missed no issue, so they can't have come back.
-  With issues 1-6 and 2-3, the rate is 0% once 3 ships. They could instead be due only after 6.
-- **What is a new shop expected to return?** It has no history, so we use the other shops'. Before
-  any shop has reported, we assume half.
-- **May a shop learn how many deliveries there are?** It sees nothing of what's in another's, but the
-  gaps between its own ids count them. We took that to be harmless. Random ids would hide it.
-- **Should a shop's payment be recorded?** It isn't, so nothing tells an expected rate from one that was
-  obtained. Reported sales of 150.00 show nothing as `estimated`, and yet become 75.00 if the rate has
-  doubled when the shop pays. Recording the payment would let them be an estimate until then.
-- **Should the first issue's number be correctable?** It isn't, and it's 1 if it's left out. Issues
-  that have nothing entered against them could be made removable.
+None.
 
 ## Rules that must always hold
 1. Subscription money earned plus money still unearned equals money received, to the cent.
@@ -35,7 +18,9 @@
 11. Once ADMIN_TOKEN is changed, nothing but the new one signs in as account 1.
 
 ## Other rules
-- Issues are numbered one after another, from any first number, and ship in that order.
+- The books are in US dollars.
+- Issues are numbered one after another, from any first number, and ship in that order. The first
+  issue's number is final.
 - Only the latest shipment can be undone, and only while no shop has a report on that issue.
 - No payment or shipment may be dated in the future. A payment's date doesn't affect any report,
   or where a subscription starts.
@@ -45,6 +30,11 @@
   shipped is earned at once, and an overlap with another subscription is a second copy.
 - A subscription's odd cents go to its last issues. It may be free, and then still owes copies.
 - Voiding a subscription doesn't move the reader's later ones, and undoing a shipment moves none.
+- There are no refunds. A mistake can be voided, which takes all of it off the books.
+- A renewal is a later subscription that leaves the reader with no issue missed. A reader who returns
+  after a gap is counted apart.
+- A dropped second copy counts as due and not renewed, since a paid copy was lost. So with issues 1-6
+  and 2-3, the rate is 0% once 3 ships.
 - A reader is due to renew when a subscription's last issue ships, so the latest issue's rate can
   still rise. Copies that end together are due once. A renewal has to start later and end later.
 - Every cost belongs to an issue, so overheads go to the one in preparation. A cost counts at once,
@@ -53,13 +43,15 @@
 - Late entries, voids and reports change the profit of issues that have shipped. No period is closed.
 - A shop has one delivery of each issue. Staff change it to send more copies, until the shop reports.
 - A delivery's price can be changed at any time. One in pounds carries the rate that's expected, and
-  staff replace that with the rate obtained when the shop pays.
+  staff replace that with the rate obtained when the shop pays. The payment itself isn't recorded.
 - A report's sales and returns add up to the copies sent. Lost copies that aren't paid for are returns.
 - A shop can repeat its report, but can't change it until staff withdraw it.
 - A shop may send 500 reports an hour, and then gets 429. Each copy of the server counts by itself,
   from when it started. Staff have no limit, and can report for the shop.
 - A shop's history is its reports on the latest six issues that it has reported on, added together.
   So each new report can move the estimates of other issues. Half a copy counts as returned.
+- A shop with no history is estimated from the other shops', or as returning half if none has any.
+- A shop may learn from its own ids how many deliveries there are.
 - A subscription has at most 240 issues, and a delivery a million copies. A payment or a delivery
   is worth at most ten million dollars. Amounts and rates have at most two decimal places.
 - Replacing a reader's details without an `address` clears the address.
