@@ -26,7 +26,7 @@ None.
   or where a subscription starts.
 - A gap in a reader's issues counts whether or not those issues have been added. A void subscription
   promises nothing. Every other refusal comes before `first_issue_needed`.
-- Staff may choose another start, back to the first issue in the books. A share of an issue that has
+- Staff may choose any start, back to the first issue in the books. A share of an issue that has
   shipped is earned at once, and an overlap with another subscription is a second copy.
 - A subscription's odd cents go to its last issues. It may be free, and then still owes copies.
 - Voiding a subscription doesn't move the reader's later ones, and undoing a shipment moves none.
