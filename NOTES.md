@@ -5,7 +5,8 @@ None.
 
 ## Rules that must always hold
 1. Subscription money earned plus money still unearned equals money received, to the cent.
-2. A subscription, advertisement or cost keeps the dollar value that it had at its recorded rate.
+2. A subscription, advertisement, cost or shop's payment keeps the dollar value that it had at its
+   recorded rate.
 3. An issue earns nothing until it ships.
 4. Once a shop reports, its real returns count, and the estimate doesn't.
 5. No shop is counted as selling or returning more copies than it was sent.
@@ -16,14 +17,18 @@ None.
 10. A subscription whose start staff didn't choose never leaps over an unshipped issue that the reader
     lacks when it's entered.
 11. Once ADMIN_TOKEN is changed, nothing but the new one signs in as account 1.
+12. What a shop has paid equals what its bills have collected plus its credit, to the cent, at the
+    rates recorded on receipt.
+13. No bill is settled beyond its amount, and no shop has both credit and something due in one currency.
+14. A shop learns nothing of what another has paid or owes.
 
 ## Other rules
 - The books are in US dollars.
 - Issues are numbered one after another, from any first number, and ship in that order. The first
   issue's number is final.
 - Only the latest shipment can be undone, and only while no shop has a report on that issue.
-- No payment or shipment may be dated in the future. A payment's date doesn't affect any report,
-  or where a subscription starts.
+- No payment or shipment may be dated in the future. The date of a shop's payment decides which bills
+  it settles. No other payment's date affects any report, or where a subscription starts.
 - A gap in a reader's issues counts whether or not those issues have been added. A void subscription
   promises nothing. Every other refusal comes before `first_issue_needed`.
 - Staff may choose any start, back to the first issue in the books. A share of an issue that has
@@ -42,8 +47,13 @@ None.
 - An advertisement is entered when it's paid for, and is earned when its issue ships.
 - Late entries, voids and reports change the profit of issues that have shipped. No period is closed.
 - A shop has one delivery of each issue. Staff change it to send more copies, until the shop reports.
-- A delivery's price can be changed at any time. One in pounds carries the rate that's expected, and
-  staff replace that with the rate obtained when the shop pays. The payment itself isn't recorded.
+- A delivery's price can be changed at any time. One in pounds carries the rate that's expected, which
+  values only what's estimated or still due.
+- A shop's payment may be for nothing, as a cost may. It never changes, but for being voided for good.
+- A report of no sales, or of free copies, is a bill for nothing, and is listed in the statement.
+- A bill is due until its last pound is paid, even if what's left is worth less than half a cent.
+- Settling follows the books as they now stand. A void, a backdated payment, a changed price, or a
+  late or withdrawn report can move money between issues, and payments block none of those.
 - A report's sales and returns add up to the copies sent. Lost copies that aren't paid for are returns.
 - A shop can repeat its report, but can't change it until staff withdraw it.
 - A shop may send 500 reports an hour, and then gets 429. Each copy of the server counts by itself,
@@ -51,7 +61,7 @@ None.
 - A shop's history is its reports on the latest six issues that it has reported on, added together.
   So each new report can move the estimates of other issues. Half a copy counts as returned.
 - A shop with no history is estimated from the other shops', or as returning half if none has any.
-- A shop may learn from its own ids how many deliveries there are.
+- A shop may learn from its own ids how many deliveries and payments there are.
 - A subscription has at most 240 issues, and a delivery a million copies. A payment or a delivery
   is worth at most ten million dollars. Amounts and rates have at most two decimal places.
 - Replacing a reader's details without an `address` clears the address.
