@@ -186,3 +186,14 @@ pub fn reachable_deliveries(user: ShopOrStaff) -> sql.Writable<Deliveries, sql.E
   shop_id = user.shop_id else return Deliveries.rows()
   Deliveries.rows().where("shop_id = {shop_id}")
 }
+
+pub type Payments {}
+Payments is tables.Shared { name = "payment" }
+
+pub fn payments(_: Staff) -> sql.Writable<Payments, sql.Everyone> { Payments.rows() }
+
+// Staff read every payment, and a shop only its own.
+pub fn reachable_payments(user: ShopOrStaff) -> sql.Rows<Payments> {
+  shop_id = user.shop_id else return Payments.rows().read_only()
+  Payments.rows().where("shop_id = {shop_id}").read_only()
+}

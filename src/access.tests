@@ -31,6 +31,8 @@ fn set_up_shop(name: Str) -> Customer {
   _ = scene.enter("advertisement", 1, in_pounds)
   _ = scene.subscribe(1, 2, in_pounds)
   _ = scene.report(shop.client, first, 3, 1)
+  for toward in ["LBP", "USD"] { _ = scene.pay(shop.id, in_pounds, toward) }
+  _ = shop.client.get("/payments?after={shop.client.get("/payments?limit=1").text_at("next")}")
   _ = shop.client.get("/deliveries?after={shop.client.get("/deliveries?limit=1").text_at("next")}")
 
   // There's always one issue that hasn't shipped.
@@ -54,6 +56,7 @@ fn set_up_shop(name: Str) -> Customer {
       "POST /deliveries",
       "PUT DELETE /deliveries/:id",
       "DELETE /deliveries/:id/report",
+      "POST /payments/*",
     ],
     refused: [
       (copy clerk, "/accounts/*"),
@@ -67,6 +70,7 @@ fn set_up_shop(name: Str) -> Customer {
         [copy shop.client],
         "select id, shop_id, issue, copies, amount, currency, rate from delivery",
       ),
+      ([copy shop.client], "select * from payment"),
     ],
   }
 }
@@ -102,7 +106,7 @@ test "no sequence of requests gets a 500 or breaks a rule of the database" (seed
   request_search.run(with_magazine, seed, set_up_office)
 }
 
-type Secret = delivery | price | report | advertisement | subscription
+type Secret = delivery | price | report | payment | void | advertisement | subscription
 
 test "nothing that a shop is sent depends on another shop's trade, or on the magazine's money" {
   set_time_limit(5m)
@@ -114,6 +118,7 @@ test "nothing that a shop is sent depends on another shop's trade, or on the mag
     (rival, outsider) = (scene.add_account("Antoine", "shop"), scene.add_account("Halabi", "shop"))
     theirs = scene.deliver(rival.id, 1, 40, dollars("5")).int_at("id")
     own = scene.deliver(outsider.id, 1, 10, dollars("5")).int_at("id")
+    for shop in [outsider.id, rival.id] { _ = scene.pay(shop, dollars("20")) }
     cheaper = json.object().int("copies", 40).raw("price", dollars("3")).finish()
 
     _ = worlds.secretly(
@@ -123,6 +128,8 @@ test "nothing that a shop is sent depends on another shop's trade, or on the mag
         :delivery => scene.deliver(rival.id, 2, 40, dollars("5"))
         :price => publisher().put("/deliveries/{theirs}", cheaper)
         :report => scene.report(rival.client, theirs, 30, 10)
+        :payment => scene.pay(rival.id, dollars("70"))
+        :void => publisher().post("/payments/2/void", "")
         :advertisement => scene.enter("advertisement", 1, dollars("500"))
         :subscription => scene.subscribe(reader, 3, dollars("100"))
       },
@@ -139,6 +146,8 @@ test "nothing that a shop is sent depends on another shop's trade, or on the mag
       "/deliveries?limit=1",
       "/deliveries?issue=2",
       "/deliveries?shop_id={rival.id}",
+      "/payments?limit=1",
+      "/payments?shop_id={rival.id}",
     ])
   })
 }

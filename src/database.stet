@@ -162,5 +162,35 @@ pub Migrations is db.Schema {
     db_rules.on_delete("report_is_kept", "delivery", "old.returned is null"),
     // Sign-in refuses this token, but an older build would take it again.
     db.step("erase_admin_token", "update account set token_hash = null where id = 1").ignorable(),
+    // Settling relies on `usd` being rounded just as the server does it, with half a cent going up.
+    db.step(
+      "create_payment",
+      """
+        create table payment (
+          id bigserial primary key,
+          shop_id bigint not null references account,
+          amount numeric(15, 2) not null check (amount >= 0),
+          currency text not null check (currency in ('USD', 'LBP')),
+          rate numeric(12, 2) check (rate >= 1),
+          paid_on date not null,
+          toward text not null check (toward in ('USD', currency)),
+          usd numeric(10, 2) not null,
+          is_void boolean not null default false,
+          check ((currency = 'LBP') = (rate is not null)),
+          check ((usd * coalesce(rate, 1) - amount) * 200 <= coalesce(rate, 1)),
+          check ((amount - usd * coalesce(rate, 1)) * 200 < coalesce(rate, 1)));
+        create index payment_by_shop on payment (shop_id, id)
+        """,
+    ),
+    db_rules.on_update(
+      "payment_is_final",
+      "payment",
+      """
+        (new.id, new.shop_id, new.amount, new.currency, new.rate, new.paid_on, new.toward, new.usd)
+          is not distinct from
+          (old.id, old.shop_id, old.amount, old.currency, old.rate, old.paid_on, old.toward, old.usd)
+        and (new.is_void or not old.is_void)
+        """,
+    ),
   ]
 }

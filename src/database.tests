@@ -118,3 +118,36 @@ test "a report can't be changed or removed until it's withdrawn" {
     expect outcome("delete from delivery where issue = 1") == "saved"
   })
 }
+
+test "a shop's payment never changes, but for being voided" {
+  with_books(() => {
+    _ = scene.pay(2, pounds("8950000", "89500"))
+    outcomes = [
+      outcome("update payment set amount = amount + 1"),
+      outcome("update payment set rate = rate + 1"),
+      outcome("update payment set shop_id = 1"),
+      outcome("update payment set paid_on = paid_on - 1"),
+      outcome("update payment set toward = 'USD'"),
+    ]
+    for refusal in outcomes { expect refusal.contains("payment_is_final") }
+    expect outcome("update payment set is_void = true") == "saved"
+    expect outcome("update payment set is_void = false").contains("payment_is_final")
+  })
+}
+
+test "a shop's payment has its exact value, and isn't dollars toward pounds" {
+  with_books(() => {
+    // This is worth half a cent.
+    outcomes = [0, 1, 2].map(cents => outcome("""
+      insert into payment (shop_id, amount, currency, rate, paid_on, toward, usd)
+      values (2, 500, 'LBP', 100000, '2027-03-01', 'LBP', {cents} / 100.0)
+      """))
+    expect outcomes[1] == "saved"
+    expect outcomes[0].contains("payment_check") and outcomes[2].contains("payment_check")
+    expect outcome("""
+      insert into payment (shop_id, amount, currency, paid_on, toward, usd)
+      values (2, 10, 'USD', '2027-03-01', 'LBP', 10)
+      """)
+      .contains("payment_check")
+  })
+}

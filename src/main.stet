@@ -16,18 +16,21 @@ import ./deliveries
 import ./entries
 import ./issues
 import ./owed
+import ./payments
 import ./profit
 import ./readers
 import ./renewals
 import ./subscriptions
 
 fn add_routes(edit router: http.Router<User>) {
-  // A shop can only list deliveries and report on them. Every other route to the books is for
-  // staff.
+  // A shop can only list deliveries, report on them, and list payments. Every other route to the
+  // books is for staff.
   claim before http.Router.adds(_, route, _) {
     route.entry is :staff
       or (route.entry is :maybe_staff
-        and (route.text == "GET /deliveries" or route.text == "PUT /deliveries/:id/report"))
+        and (route.text == "GET /deliveries"
+          or route.text == "PUT /deliveries/:id/report"
+          or route.text == "GET /payments"))
       or route.text == "GET /healthz"
   }
 
@@ -57,6 +60,7 @@ fn add_routes_that_count_retries_once(edit router: http.Router<User>) {
   subscriptions.add_routes(edit router)
   entries.add_routes(edit router)
   deliveries.add_routes(edit router)
+  payments.add_routes(edit router)
   profit.add_routes(edit router)
   owed.add_routes(edit router)
   renewals.add_routes(edit router)

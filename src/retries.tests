@@ -42,14 +42,29 @@ test "a cost or an advertisement is entered once, whatever fails the first time"
   })
 }
 
+test "a shop's payment is entered once, whatever fails the first time" {
+  set_time_limit(5m)
+  with_server(() => {
+    body = scene.payment_json(scene.add_account("Antoine", "shop").id, dollars("10"))
+    write = Write { method: "POST", path: "/payments", body }
+    _ = simulate(() => write.send("receipt-1"))
+    expect write.send("receipt-1").status() == 201
+    expect publisher().get("/payments").int_at("items.size") == 1
+  })
+}
+
 test "a payment and its retries that arrive together are counted once" {
   set_time_limit(5m)
-  (path, body) =
-    each(("/entries", copy cost), ("/subscriptions", scene.subscription_json(1, 3, dollars("100"))))
+  (path, body) = each(
+    ("/entries", copy cost),
+    ("/subscriptions", scene.subscription_json(1, 3, dollars("100"))),
+    ("/payments", scene.payment_json(2, dollars("100"))),
+  )
   write = Write { method: "POST", path, body }
   with_server(() => {
     scene.add_issues(1, 1)
     _ = scene.add_reader("Nour")
+    _ = scene.add_account("Antoine", "shop")
     replies = simulate(only: [], () => tasks.map_index(3, _ => write.send("receipt-1")))
     expect replies.all(reply => reply.status() == 201 and reply.body == replies[0].body)
     expect publisher().get(write.path).int_at("items.size") == 1

@@ -47,6 +47,7 @@ test "no role can read or write with a token that it lost while it was sending t
   (role, method, path, body) = each(
     ("shop", "GET", "/deliveries", ""),
     ("shop", "PUT", "/deliveries/1/report", `{"sold":0,"returned":4}`),
+    ("shop", "GET", "/payments", ""),
     ("staff", "GET", "/readers", ""),
     ("staff", "POST", "/readers", `{"name":"Nour"}`),
     ("publisher", "GET", "/reports/profit", ""),

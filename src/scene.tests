@@ -92,3 +92,14 @@ pub fn report(by: TestClient, delivery_id: Int, sold: Int, returned: Int) -> Rep
   body = json.object().int("sold", sold).int("returned", returned).finish()
   by.put("/deliveries/{delivery_id}/report", body)
 }
+
+pub fn payment_json(shop_id: Int, paid: Str, toward: Str? = none, paid_on: Str? = none) -> Text {
+  var payment = json.object().int("shop_id", shop_id).raw("paid", paid)
+  if toward is some(currency) { payment = payment.text("toward", currency) }
+  if paid_on is some(day) { payment = payment.text("paid_on", day) }
+  payment.finish()
+}
+
+pub fn pay(shop_id: Int, paid: Str, toward: Str? = none, paid_on: Str? = none) -> Reply {
+  publisher().post("/payments", payment_json(shop_id, paid, toward, paid_on))
+}

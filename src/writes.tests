@@ -40,6 +40,8 @@ pub fn every_write(shop_id: Int = 2) -> List<Write> {
     Write { method: "POST", path: "/deliveries", body: delivery.finish() },
     Write { method: "PUT", path: "/deliveries/1", body: terms.finish() },
     Write { method: "PUT", path: "/deliveries/1/report", body: `{"sold":3,"returned":2}` },
+    Write { method: "POST", path: "/payments", body: scene.payment_json(shop_id, price) },
+    Write { method: "POST", path: "/payments/1/void" },
     Write { method: "DELETE", path: "/deliveries/1/report" },
     Write { method: "DELETE", path: "/deliveries/1" },
     Write { method: "DELETE", path: "/issues/1/shipment" },
@@ -56,6 +58,7 @@ pub fn stored_rows() -> List<List<Text?>> {
     union all select xmin::text, share::text from share
     union all select xmin::text, entry::text from entry
     union all select xmin::text, delivery::text from delivery
+    union all select xmin::text, payment::text from payment
     order by 2
     """)
 }
