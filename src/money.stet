@@ -58,6 +58,21 @@ pub fn Money.value(self, count: Copies = 1) -> Value? {
   Value.of(Usd.units(cents))
 }
 
+// Values part of a bill or a payment. There's no rate if it's in dollars.
+pub fn in_dollars(part: Units, rate: Rate?) -> Usd {
+  require part >= 0
+  claim result.units == nearest_cent(part.units, rate)
+  claim if rate is some(pounds) { is_nearest(result.units, part.units * 100, pounds.units) }
+
+  pounds = rate else return Usd.units(part.units)
+  Usd.units(part.units.mul_div(100, pounds.units, :half_up) else panic("a rate is at least 1"))
+}
+
+pub spec fn nearest_cent(hundredths: Int, rate: Rate?) -> Int {
+  pounds = rate else return hundredths
+  (200 * hundredths + pounds.units) / (2 * pounds.units)
+}
+
 // A delivery is only accepted if all of its copies have a value, so those that are sold have one
 // too.
 pub proof fn fewer_copies_have_a_value(price: Money, sent: Copies, sold: Copies) {
