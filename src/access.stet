@@ -128,6 +128,12 @@ pub fn accounts(_: Publisher) -> sql.Writable<Accounts, sql.Everyone> { Accounts
 
 pub fn shops(_: Staff) -> sql.Rows<Accounts> { Accounts.rows().where("role = 'shop'").read_only() }
 
+// Staff reach every shop, and a shop only itself.
+pub fn reachable_shops(user: ShopOrStaff) -> sql.Rows<Accounts> {
+  shop_id = user.shop_id else return shops(Staff {})
+  Accounts.rows().where("id = {shop_id}").read_only()
+}
+
 pub type Issues {}
 
 Issues is tables.Shared {

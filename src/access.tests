@@ -33,6 +33,7 @@ fn set_up_shop(name: Str) -> Customer {
   _ = scene.report(shop.client, first, 3, 1)
   for toward in ["LBP", "USD"] { _ = scene.pay(shop.id, in_pounds, toward) }
   _ = shop.client.get("/payments?after={shop.client.get("/payments?limit=1").text_at("next")}")
+  _ = shop.client.get("/shops/{shop.id}/statement")
   _ = shop.client.get("/deliveries?after={shop.client.get("/deliveries?limit=1").text_at("next")}")
 
   // There's always one issue that hasn't shipped.
@@ -148,6 +149,8 @@ test "nothing that a shop is sent depends on another shop's trade, or on the mag
       "/deliveries?shop_id={rival.id}",
       "/payments?limit=1",
       "/payments?shop_id={rival.id}",
+      "/shops/{rival.id}/statement",
+      "/shops/{outsider.id}/statement",
     ])
   })
 }

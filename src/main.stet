@@ -11,6 +11,7 @@ import server/http
 import server/verbs
 import ./access { Role, User }
 import ./accounts
+import ./billing
 import ./database
 import ./deliveries
 import ./entries
@@ -23,14 +24,15 @@ import ./renewals
 import ./subscriptions
 
 fn add_routes(edit router: http.Router<User>) {
-  // A shop can only list deliveries, report on them, and list payments. Every other route to the
-  // books is for staff.
+  // A shop can only list deliveries, report on them, list payments and read a statement. Every
+  // other route to the books is for staff.
   claim before http.Router.adds(_, route, _) {
     route.entry is :staff
       or (route.entry is :maybe_staff
         and (route.text == "GET /deliveries"
           or route.text == "PUT /deliveries/:id/report"
-          or route.text == "GET /payments"))
+          or route.text == "GET /payments"
+          or route.text == "GET /shops/:id/statement"))
       or route.text == "GET /healthz"
   }
 
@@ -61,6 +63,7 @@ fn add_routes_that_count_retries_once(edit router: http.Router<User>) {
   entries.add_routes(edit router)
   deliveries.add_routes(edit router)
   payments.add_routes(edit router)
+  billing.add_routes(edit router)
   profit.add_routes(edit router)
   owed.add_routes(edit router)
   renewals.add_routes(edit router)

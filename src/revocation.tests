@@ -48,6 +48,7 @@ test "no role can read or write with a token that it lost while it was sending t
     ("shop", "GET", "/deliveries", ""),
     ("shop", "PUT", "/deliveries/1/report", `{"sold":0,"returned":4}`),
     ("shop", "GET", "/payments", ""),
+    ("shop", "GET", "/shops/2/statement", ""),
     ("staff", "GET", "/readers", ""),
     ("staff", "POST", "/readers", `{"name":"Nour"}`),
     ("publisher", "GET", "/reports/profit", ""),

@@ -26,6 +26,9 @@ pub data Ledger { bills: List<Settled>, credit: i128, credit_usd: Usd }
 
 pub data Account { dollars: Ledger, pounds: Ledger }
 
+// Those in dollars come first.
+pub fn Account.bills(self) -> List<Settled> { @dollars.bills + @pounds.bills }
+
 // Settles one shop. Its bills have to be in order of issue, and its payments of date and then id.
 pub fn account(bills: [Bill], payments: [Payment]) -> Account {
   // Each currency is settled separately.

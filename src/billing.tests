@@ -1,0 +1,122 @@
+// Shops' accounts, as the ticket that added them describes. Deliveries and payments are shop A's.
+import keys
+import server/scenarios { Reply }
+import ./scene { Person, add_account, dollars, pay, pounds, publisher, with_server }
+
+with scenarios, Keys, keys.KeyChecks = scene.fake_keys()
+
+// Issues 1 to 4 have been added, and 1 to 3 have shipped.
+fn with_shops(test_scene: fn(Person, Person)) {
+  with_server(() => {
+    scene.add_issues(1, 4)
+    for number in 1..=3 { scene.ship(number) }
+    test_scene(add_account("A", "shop"), add_account("B", "shop"))
+  })
+}
+
+// The shop reports that it sold all of these copies.
+fn sell(shop: Person, issue: Int, copies: Int, price: Str) {
+  id = scene.deliver(shop.id, issue, copies, price).int_at("id")
+  expect scene.report(shop.client, id, copies, 0).status() == 200
+}
+
+fn statement_of(shop: Person) -> Reply { publisher().get("/shops/{shop.id}/statement") }
+
+fn fields_of(reply: Reply, paths: [Str]) -> List<Text> { paths.map(path => reply.json_at(path)) }
+
+test "a bill in pounds is paid in parts, as the rate moves" {
+  with_shops((a, _) => {
+    delivery = scene.deliver(a.id, 1, 40, pounds("450000", "90000")).int_at("id")
+    _ = scene.report(a.client, delivery, 30, 10)
+    expect statement_of(a).body
+      == `{"due":{"USD":0.00,"LBP":13500000.00},"credit":{"USD":0.00,"LBP":0.00},`
+        + `"bills":[{"issue":1,"currency":"LBP","billed":13500000.00,"due":13500000.00}]}`
+
+    first = pay(a.id, pounds("6000000", "100000")).int_at("id")
+    expect statement_of(a).json_at("due.LBP") == "7500000.00"
+
+    _ = pay(a.id, pounds("7500000", "120000"))
+    expect statement_of(a).json_at("due.LBP") == "0.00"
+
+    _ = publisher().post("/payments/{first}/void", "")
+    expect statement_of(a).json_at("due.LBP") == "6000000.00"
+  })
+}
+
+test "money that's paid ahead is credit until the shop reports, and again if that's withdrawn" {
+  with_shops((a, _) => {
+    delivery = scene.deliver(a.id, 1, 40, dollars("5")).int_at("id")
+    _ = scene.deliver(a.id, 4, 40, dollars("5"))
+    _ = pay(a.id, dollars("200"))
+    before = statement_of(a)
+    expect fields_of(before, ["bills", "credit.USD"]) == ["[]", "200.00"]
+
+    _ = scene.report(a.client, delivery, 30, 10)
+    expect statement_of(a).json_at("credit.USD") == "50.00"
+
+    expect publisher().delete("/deliveries/{delivery}/report").status() == 204
+    expect statement_of(a).body == before.body
+  })
+}
+
+fn trade_in_both_currencies(shop: Person) {
+  sell(shop, 1, 20, dollars("5"))
+  sell(shop, 2, 20, pounds("450000", "90000"))
+  _ = pay(shop.id, dollars("40"))
+  _ = pay(shop.id, pounds("4475000", "89500"), toward: "USD")
+  expect fields_of(statement_of(shop), ["due.USD", "due.LBP"]) == ["10.00", "9000000.00"]
+  _ = pay(shop.id, pounds("10000000", "100000"))
+}
+
+test "each currency is settled separately" {
+  with_shops((a, _) => {
+    trade_in_both_currencies(a)
+    expect fields_of(statement_of(a), ["due.USD", "due.LBP", "credit.USD", "credit.LBP"])
+      == ["10.00", "0.00", "0.00", "1000000.00"]
+  })
+}
+
+test "a payment that's sent twice gives its credit once, and none when it's void" {
+  with_shops((a, _) => {
+    keyed = publisher().with_header("idempotency-key", "receipt-1")
+    for _ in 0..2 {
+      _ = keyed.post("/payments", scene.payment_json(a.id, dollars("10")))
+    }
+
+    expect statement_of(a).json_at("credit.USD") == "10.00"
+    _ = publisher().post("/payments/1/void", "")
+    expect statement_of(a).json_at("credit.USD") == "0.00"
+  })
+}
+
+test "a shop reads its own statement, and another's is like one that doesn't exist" {
+  with_shops((a, b) => {
+    trade_in_both_currencies(a)
+    clerk = add_account("Rima", "staff")
+    path = "/shops/{a.id}/statement"
+    for reader in [copy a.client, copy clerk.client] {
+      expect reader.get(path).body == statement_of(a).body
+    }
+
+    expect a.client.get("/payments").int_at("items.size") == 3
+    expect b.client.get(path).status() == 404
+    for id in [1, clerk.id, 99] {
+      for reader in [copy a.client, copy clerk.client] {
+        expect reader.get("/shops/{id}/statement").status() == 404
+      }
+    }
+  })
+}
+
+test "a statement's total can be more pounds than fit in 64 bits" {
+  with_shops((a, _) => {
+    scene.add_issues(5, 10)
+    for number in 4..=10 { scene.ship(number) }
+    for number in 1..=10 {
+      sell(a, number, 1_000_000, pounds("10000000000", "1000000000"))
+    }
+
+    _ = pay(a.id, pounds("0.95", "1"))
+    expect statement_of(a).json_at("due.LBP") == "99999999999999999.05"
+  })
+}
