@@ -1,6 +1,11 @@
 // Shops' accounts, as the ticket that added them describes. Deliveries and payments are shop A's.
+import json
 import keys
+import server/db { Schema }
 import server/scenarios { Reply }
+import server/test_db
+import ./database
+import ./main
 import ./scene { Person, add_account, dollars, pay, pounds, publisher, with_server }
 
 with scenarios, Keys, keys.KeyChecks = scene.fake_keys()
@@ -24,22 +29,63 @@ fn statement_of(shop: Person) -> Reply { publisher().get("/shops/{shop.id}/state
 
 fn fields_of(reply: Reply, paths: [Str]) -> List<Text> { paths.map(path => reply.json_at(path)) }
 
+fn profit_of(issue: Int, paths: [Str]) -> List<Text> {
+  fields_of(publisher().get("/reports/profit/{issue}"), paths)
+}
+
+// What the issue has collected, has unpaid, and earns from shops in all.
+fn takings(issue: Int) -> List<Text> {
+  expect profit_of(issue, ["shops.0.collected", "shops.0.unpaid", "shops.0.usd"])
+    == profit_of(issue, ["collected", "unpaid", "newsstand"])
+  profit_of(issue, ["collected", "unpaid", "newsstand"])
+}
+
+fn collected(issues: [Int]) -> List<Text> {
+  issues.flat_map(issue => profit_of(issue, ["collected"]))
+}
+
+fn change_price(delivery: Int, copies: Int, price: Str) {
+  terms = json.object().int("copies", copies).raw("price", price).finish()
+  expect publisher().put("/deliveries/{delivery}", terms).status() == 200
+}
+
 test "a bill in pounds is paid in parts, as the rate moves" {
   with_shops((a, _) => {
     delivery = scene.deliver(a.id, 1, 40, pounds("450000", "90000")).int_at("id")
     _ = scene.report(a.client, delivery, 30, 10)
+    expect takings(1) == ["0.00", "150.00", "150.00"]
     expect statement_of(a).body
       == `{"due":{"USD":0.00,"LBP":13500000.00},"credit":{"USD":0.00,"LBP":0.00},`
         + `"bills":[{"issue":1,"currency":"LBP","billed":13500000.00,"due":13500000.00}]}`
 
     first = pay(a.id, pounds("6000000", "100000")).int_at("id")
     expect statement_of(a).json_at("due.LBP") == "7500000.00"
+    expect takings(1) == ["60.00", "83.33", "143.33"]
 
     _ = pay(a.id, pounds("7500000", "120000"))
     expect statement_of(a).json_at("due.LBP") == "0.00"
+    totals = ["collected", "newsstand", "profit"]
+    expect profit_of(1, totals) == ["122.50", "122.50", "122.50"]
+    change_price(delivery, 40, pounds("450000", "50000"))
+    expect profit_of(1, totals) == ["122.50", "122.50", "122.50"]
 
     _ = publisher().post("/payments/{first}/void", "")
     expect statement_of(a).json_at("due.LBP") == "6000000.00"
+    expect takings(1) == ["62.50", "120.00", "182.50"]
+  })
+}
+
+test "one payment for several issues is split to the cent" {
+  with_shops((a, _) => {
+    for issue in 1..=3 { sell(a, issue, 10, pounds("300000", "100000")) }
+    expect pay(a.id, pounds("9000000", "90000")).json_at("usd") == "100.00"
+    expect collected([1, 2, 3]) == ["33.33", "33.34", "33.33"]
+
+    // A later page still counts the bills that come before it.
+    next = publisher().get("/reports/profit?limit=1").text_at("next")
+    expect fields_of(publisher().get("/reports/profit?after={next}"), [
+      "items.0.collected", "items.1.collected",
+    ]) == ["33.34", "33.33"]
   })
 }
 
@@ -48,14 +94,19 @@ test "money that's paid ahead is credit until the shop reports, and again if tha
     delivery = scene.deliver(a.id, 1, 40, dollars("5")).int_at("id")
     _ = scene.deliver(a.id, 4, 40, dollars("5"))
     _ = pay(a.id, dollars("200"))
-    before = statement_of(a)
+    (before, issue_before) = (statement_of(a), publisher().get("/reports/profit/1"))
+    expect fields_of(issue_before, ["newsstand", "estimated"]) == ["100.00", "100.00"]
+    expect profit_of(4, ["revenue"]) == ["0.00"]
     expect fields_of(before, ["bills", "credit.USD"]) == ["[]", "200.00"]
 
     _ = scene.report(a.client, delivery, 30, 10)
     expect statement_of(a).json_at("credit.USD") == "50.00"
+    expect collected([1]) == ["150.00"] and profit_of(4, ["revenue"]) == ["0.00"]
 
     expect publisher().delete("/deliveries/{delivery}/report").status() == 204
     expect statement_of(a).body == before.body
+    expect publisher().get("/reports/profit/1").body == issue_before.body
+    expect profit_of(4, ["revenue"]) == ["0.00"]
   })
 }
 
@@ -73,6 +124,45 @@ test "each currency is settled separately" {
     trade_in_both_currencies(a)
     expect fields_of(statement_of(a), ["due.USD", "due.LBP", "credit.USD", "credit.LBP"])
       == ["10.00", "0.00", "0.00", "1000000.00"]
+    expect collected([1, 2]) == ["90.00", "90.00"]
+    expect publisher().get("/reports/owed").json_at("received") == "0.00"
+  })
+}
+
+test "a late report, a backdated payment and a changed price each move money between issues" {
+  with_shops((a, _) => {
+    price = pounds("450000", "90000")
+    first = scene.deliver(a.id, 1, 20, price).int_at("id")
+    sell(a, 2, 20, price)
+    _ = pay(a.id, pounds("9000000", "100000"), paid_on: "2026-03-01")
+    expect collected([2]) == ["90.00"]
+
+    _ = scene.report(a.client, first, 10, 10)
+    expect collected([1]) == ["45.00"] and takings(2) == ["45.00", "50.00", "95.00"]
+
+    _ = pay(a.id, pounds("4500000", "75000"), paid_on: "2026-02-01")
+    expect collected([1, 2]) == ["60.00", "90.00"]
+
+    change_price(first, 20, dollars("5"))
+    expect takings(1) == ["0.00", "50.00", "50.00"] and collected([2]) == ["105.00"]
+    expect statement_of(a).json_at("credit.LBP") == "4500000.00"
+  })
+}
+
+test "books from before payments were recorded open with every bill unpaid" {
+  earlier_steps = database.Migrations.steps[..18]
+  inserts: List<Sql> = [
+    "insert into account (name, role) values ('A', 'shop')",
+    "insert into issue values (1, 'No. 1', '2027-02-01')",
+    """
+      insert into delivery (shop_id, issue, copies, amount, currency, rate, returned)
+      values (2, 1, 40, 450000, 'LBP', 90000, 10)
+      """,
+  ]
+  test_db.run(main.main, earlier_steps, inserts: inserts, () => {
+    expect takings(1) == ["0.00", "150.00", "150.00"]
+    _ = pay(2, pounds("13500000", "90000"))
+    expect takings(1) == ["150.00", "0.00", "150.00"]
   })
 }
 

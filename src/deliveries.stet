@@ -69,7 +69,7 @@ fn already_reported() -> error.Error {
 
 data Terms is Json { copies: Sent, price: Money }
 
-// This is for sending a shop more copies, and for the rate that was obtained when the shop paid.
+// This is for sending a shop more copies, and for correcting the price or the expected rate.
 fn replace_terms(staff: Staff, edit tx: Tx, id: Int, new: Terms) -> Delivery {
   _ = fields.value("price", new.price, new.copies)
   deliveries = access.deliveries(staff)

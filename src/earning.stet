@@ -79,7 +79,8 @@ pub fn balance(promises: [Promise]) -> Balance {
   total
 }
 
-// What a shop's copies of one issue bring in.
+// What a shop's copies of one issue bring in. Only a report makes a bill, and so has anything
+// `collected` or `unpaid`.
 pub data Sale is Json {
   shop_id: Int,
   copies: Int,
@@ -87,17 +88,22 @@ pub data Sale is Json {
   returned: Int,
   basis: Basis,
   usd: Usd,
-}
+  collected: Usd = 0,
+  unpaid: Usd = 0,
+} where if basis == :reported { usd == collected + unpaid } else { collected == 0 and unpaid == 0 }
 
 // The payments that belong to one issue, whether or not it has shipped.
 pub data Payments is Row { subscriptions: Usd, advertising: Usd, costs: Usd }
 
-// `estimated` is the part of `newsstand` that shops haven't confirmed. `unearned` is what readers
-// and advertisers have paid for an issue that hasn't shipped.
+// `newsstand` is what shops have paid, what they still owe, and what they haven't confirmed, which
+// is `estimated`. `unearned` is what readers and advertisers have paid for an issue that hasn't
+// shipped.
 pub data Statement is Json {
   subscriptions: Usd = 0,
   advertising: Usd = 0,
   newsstand: Usd = 0,
+  collected: Usd = 0,
+  unpaid: Usd = 0,
   estimated: Usd = 0,
   revenue: Usd = 0,
   costs: Usd,
@@ -107,6 +113,7 @@ pub data Statement is Json {
 
 pub fn statement(is_shipped: Bool, paid: Payments, sales: [Sale]) -> Statement {
   claim result.revenue == result.subscriptions + result.advertising + result.newsstand
+  claim result.newsstand == result.collected + result.unpaid + result.estimated
   claim result.costs == paid.costs and result.profit == result.revenue - paid.costs
 
   // An issue earns nothing until it ships.
@@ -114,6 +121,8 @@ pub fn statement(is_shipped: Bool, paid: Payments, sales: [Sale]) -> Statement {
     result.subscriptions == 0
       and result.advertising == 0
       and result.newsstand == 0
+      and result.collected == 0
+      and result.unpaid == 0
       and result.estimated == 0
   }
 
@@ -121,6 +130,8 @@ pub fn statement(is_shipped: Bool, paid: Payments, sales: [Sale]) -> Statement {
     result.subscriptions == paid.subscriptions
       and result.advertising == paid.advertising
       and result.newsstand == sales.sum(sale => sale.usd)
+      and result.collected == sales.sum(sale => sale.collected)
+      and result.unpaid == sales.sum(sale => sale.unpaid)
   }
 
   // No payment is lost or counted twice.
@@ -132,8 +143,8 @@ pub fn statement(is_shipped: Bool, paid: Payments, sales: [Sale]) -> Statement {
       == sales.sum(sale => if sale.basis == :reported { 0 } else { sale.usd.units })
   }
 
-  // What isn't marked as estimated is for copies that shops reported. Their rate in pounds may
-  // still be the one that's expected.
+  // What isn't marked as estimated is for copies that shops reported. What's unpaid in pounds is
+  // still at the rate that's expected.
   claim if is_shipped {
     result.newsstand.units - result.estimated.units
       == sales.sum(sale => if sale.basis == :reported { sale.usd.units } else { 0 })
@@ -154,6 +165,8 @@ pub fn statement(is_shipped: Bool, paid: Payments, sales: [Sale]) -> Statement {
     subscriptions,
     advertising,
     newsstand,
+    collected: sales.sum(sale => sale.collected),
+    unpaid: sales.sum(sale => sale.unpaid),
     estimated,
     revenue,
     costs,

@@ -16,7 +16,16 @@ test "only the issues that have shipped are earned" {
 test "an issue's revenue waits for it to ship, and its costs don't" {
   paid = Payments { subscriptions: 300, advertising: 500, costs: 700 }
   sales = [
-    Sale { shop_id: 1, copies: 10, sold: 8, returned: 2, basis: :reported, usd: 40 },
+    Sale {
+      shop_id: 1,
+      copies: 10,
+      sold: 8,
+      returned: 2,
+      basis: :reported,
+      usd: 40,
+      collected: 30,
+      unpaid: 10,
+    },
     Sale { shop_id: 2, copies: 10, sold: 5, returned: 5, basis: :shop_history, usd: 25 },
   ]
 
@@ -25,6 +34,8 @@ test "an issue's revenue waits for it to ship, and its costs don't" {
     subscriptions: 300,
     advertising: 500,
     newsstand: 65,
+    collected: 30,
+    unpaid: 10,
     estimated: 25,
     revenue: 865,
     costs: 700,

@@ -19,6 +19,9 @@ type Few = Int where 1 <= it <= 7
 // At any price below, these are worth under ten million dollars.
 type Sent = Int where 1 <= it <= 200
 
+// A shop's payment is on one of a few days, so that some are backdated and some tie.
+type Day = Int where 1 <= it <= 3
+
 // Chooses one of the rows that there are so far, counting back from the newest.
 type Pick = u8
 
@@ -39,6 +42,9 @@ type Action =
   | report(Pick, returned: u16)
   | report_oldest(shop: Shop, returned: u16)
   | withdraw_report(Pick)
+  | pay(shop: Shop, paid: Cash, day: Day)
+  | pay_toward_dollars(shop: Shop, paid: Cash, day: Day)
+  | void_payment(Pick)
   | ship
   | undo_shipment
   | crash
@@ -60,6 +66,23 @@ fn Cash.cents(self, times: Int = 1) -> Int {
   }
 }
 
+fn Cash.currency(self) -> Text {
+  if self is :dollars(_) { "USD" } else { "LBP" }
+}
+
+// In hundredths of its own currency.
+fn Cash.hundredths(self) -> Int {
+  match self {
+    :dollars(amount) => Int(amount) * 100
+    :pounds(thousands, _) => Int(thousands) * 100_000
+  }
+}
+
+// Values some hundredths of this currency, at this rate.
+fn Cash.cents_for(self, hundredths: Int) -> Int {
+  if self is :pounds(_, rate) { nearest(hundredths, rate) } else { hundredths }
+}
+
 fn Cash.json(self) -> Text {
   match self {
     :dollars(amount) => scene.dollars("{amount}")
@@ -70,6 +93,7 @@ fn Cash.json(self) -> Text {
 data Subscription { id: Int, reader: Int, first: Int, last: Int, cents: Int }
 data Entry { id: Int, kind: Text, issue: Int, cents: Int }
 data Delivery { id: Int, shop: Int, issue: Int, copies: Int, price: Cash, returned: Int? = none }
+data Payment { id: Int, shop: Int, paid: Cash, toward: Text, day: Int }
 
 // Deals the cents out one at a time, from the last issue backward.
 fn Subscription.share(self, issue: Int) -> Int {
@@ -85,6 +109,7 @@ data Books {
   subscriptions: List<Subscription> = [],
   entries: List<Entry> = [],
   deliveries: List<Delivery> = [],
+  payments: List<Payment> = [],
 }
 
 // A shop's reports on the six latest issues that it has reported on.
@@ -109,8 +134,57 @@ fn Books.returns(self, delivery: Delivery) -> (Int, Text) {
   (estimate, if own.is_empty() { "other_shops" } else { "shop_history" })
 }
 
+data Bill { issue: Int, price: Cash, billed: Int, due: Int, collected: Int = 0 }
+
+fn Bill.unpaid(self) -> Int { @price.cents_for(@due) }
+
+// `credit` is in hundredths of each currency.
+data Account { bills: List<Bill> = [], credit: Map<Text, Int>, credit_cents: Int = 0 }
+
+// Takes each payment in turn past every bill.
+fn Books.account(self, shop: Int) -> Account {
+  var account = Account { credit: Map.of_pairs([("USD", 0), ("LBP", 0)]) }
+  for delivery in @deliveries.filter(other => other.shop == shop).sorted_by(other => other.issue) {
+    billed = (delivery.copies - (delivery.returned else continue)) * delivery.price.hundredths()
+    account.bills.push(Bill { issue: delivery.issue, price: delivery.price, billed, due: billed })
+  }
+
+  for payment in @payments
+      .filter(other => other.shop == shop)
+      .sorted_by(other => (other.day, other.id)) {
+    is_in_dollars = payment.toward == "USD"
+    amount = if is_in_dollars { payment.paid.cents() } else { payment.paid.hundredths() }
+    var used = 0, cents_used = 0
+    for edit bill in account.bills {
+      if bill.price.currency() != payment.toward { continue }
+      part = min(bill.due, amount - used)
+      bill.due -= part
+      used += part
+      cents = if is_in_dollars { used } else { payment.paid.cents_for(used) }
+      bill.collected += cents - cents_used
+      cents_used = cents
+    }
+
+    account.credit[payment.toward] += amount - used
+    account.credit_cents += payment.paid.cents() - cents_used
+  }
+
+  account
+}
+
+// Returns what it has collected and has unpaid.
+fn Books.settled(self, delivery: Delivery) -> (Int, Int) {
+  bills = @account(delivery.shop).bills.filter(bill => bill.issue == delivery.issue)
+  (bills.sum(bill => bill.collected), bills.sum(bill => bill.unpaid()))
+}
+
 fn Books.takings(self, delivery: Delivery) -> Int {
-  delivery.price.cents(delivery.copies - @returns(delivery).0)
+  if delivery.returned is none {
+    return delivery.price.cents(delivery.copies - @returns(delivery).0)
+  }
+
+  (collected, unpaid) = @settled(delivery)
+  collected + unpaid
 }
 
 fn Books.holds(self, reader: Int, issue: Int) -> Bool {
@@ -158,6 +232,13 @@ fn Books.report(edit self, at: Int, drawn: Int) {
   reply = scene.report(publisher(), delivery.id, delivery.copies - returned, returned)
   expect reply.status() == if is_allowed { 200 } else { 409 }
   if is_allowed { delivery.returned = returned }
+}
+
+fn Books.pay(edit self, shop: Int, paid: Cash, toward: Str?, day: Day) {
+  reply = scene.pay(@shop_ids[shop], paid.json(), toward, "2027-02-0{day}")
+  expect reply.status() == 201
+  id = reply.int_at("id")
+  @payments.push(Payment { id, shop, paid, toward: toward else paid.currency(), day })
 }
 
 fn position(pick: Pick, rows: Int) -> Int? {
@@ -213,6 +294,12 @@ fn Books.act(edit self, action: Action) {
       expect publisher().delete("/deliveries/{@deliveries[at].id}/report").status() == 204
       @deliveries[at].returned = none
     }
+    :pay(shop, paid, day) => @pay(shop, paid, none, day)
+    :pay_toward_dollars(shop, paid, day) => @pay(shop, paid, "USD", day)
+    :void_payment(pick) => {
+      id = @payments.remove(position(pick, @payments.size) else return).id
+      expect publisher().post("/payments/{id}/void", "").status() == 204
+    }
     :ship => if @shipped < issue_count {
       @shipped += 1
       scene.ship(@shipped)
@@ -252,6 +339,8 @@ fn Books.expect_statement(self, reply: Reply, prefix: Str, issue: Int) {
     ("subscriptions", earns * subscriptions),
     ("advertising", earns * advertising),
     ("newsstand", earns * newsstand),
+    ("collected", delivered.sum(delivery => @settled(delivery).0)),
+    ("unpaid", delivered.sum(delivery => @settled(delivery).1)),
     ("estimated", earns * estimated),
     ("revenue", revenue),
     ("costs", costs),
@@ -274,6 +363,27 @@ fn Books.expect_shops(self, issue: Int) {
       ("sold", delivery.copies - returned),
       ("returned", returned),
       ("usd", @takings(delivery)),
+      ("collected", @settled(delivery).0),
+      ("unpaid", @settled(delivery).1),
+    ])
+  }
+}
+
+fn Books.expect_account(self, shop: Int) {
+  shown = publisher().get("/shops/{@shop_ids[shop]}/statement")
+  account = @account(shop)
+  for currency, credit in account.credit {
+    due = account.bills.filter(bill => bill.price.currency() == currency).sum(bill => bill.due)
+    expect_figures(shown, "", [("due.{currency}", due), ("credit.{currency}", credit)])
+  }
+
+  expect shown.int_at("bills.size") == account.bills.size
+  for at, bill in account.bills {
+    expect shown.text_at("bills.{at}.currency") == bill.price.currency()
+    expect_figures(shown, "bills.{at}.", [
+      ("issue", bill.issue),
+      ("billed", bill.billed),
+      ("due", bill.due),
     ])
   }
 }
@@ -369,6 +479,7 @@ fn Books.expect_renewals(self) {
 fn Books.expect_reports(self) {
   profits = publisher().get("/reports/profit")
   for issue in 1..=issue_count { @expect_statement(profits, "items.{issue - 1}.", issue) }
+  for shop in 0..@shop_ids.size { @expect_account(shop) }
   @expect_owed()
   @expect_renewals()
 }
@@ -403,6 +514,8 @@ const young_magazine: List<Action> = [
   :deliver(0, 2, 5, :pounds(450, 89_500)),
   :deliver(1, 2, 7, :dollars(4)),
   :subscribe(0, 2, :dollars(25)),
+  :pay(0, :pounds(1000, 97_000), 2),
+  :pay(1, :dollars(30), 2),
   :ship,
   :ship,
 ]
@@ -440,6 +553,48 @@ test "an older magazine's reports agree with a plain model after each step" (act
 test "the reports agree with the model as a magazine is built up from nothing" {
   set_time_limit(5m)
   play([], each(copy young_magazine, older_magazine()))
+}
+
+// Shop 0 has seven bills in pounds, on which its payments run out part way, and shop 1 has one bill
+// in each currency.
+fn magazine_with_debts() -> List<Action> {
+  var steps = List.filled(8, Action.ship)
+  for issue in [7, 3, 6, 5, 4, 2, 1] {
+    steps.append([:deliver(0, issue, 20, :pounds(455, 89_500)), :report(0, u16(issue))])
+  }
+
+  steps + [
+    :deliver(1, 2, 50, :dollars(4)),
+    :report(0, 5),
+    :deliver(1, 1, 50, :pounds(450, 90_000)),
+    :report(0, 5),
+    :pay(0, :pounds(10_000, 97_000), 3),
+    :pay(0, :pounds(9_000, 61_000), 1),
+    :pay(0, :pounds(11_000, 133_000), 3),
+    :pay_toward_dollars(1, :pounds(5_000, 89_500), 2),
+  ]
+}
+
+test "a magazine that shops owe agrees with a plain model after each step" (actions: Actions) {
+  set_time_limit(5m)
+  play(magazine_with_debts(), actions)
+}
+
+test "shops' accounts agree with the model after each change that moves money between issues" {
+  set_time_limit(5m)
+  play(magazine_with_debts(), [
+    :pay(0, :pounds(7_000, 71_000), 2),
+    :void_payment(3),
+    :withdraw_report(2),  // issue 1
+    :change_delivery(3, none, :dollars(5)),
+    :pay(0, :dollars(200), 1),
+    :report(2, 20),  // Nothing was sold.
+    :pay(0, :pounds(60_000, 103_000), 3),
+    :change_delivery(3, none, :pounds(500, 70_000)),
+    :pay(1, :pounds(30_000, 93_000), 1),
+    :pay(2, :dollars(0), 1),
+    :crash,
+  ])
 }
 
 // So that each of these is tried whatever is generated.

@@ -8,11 +8,13 @@ import server/http
 import server/row
 import server/verbs { Verbs }
 import ./access { Publisher, Staff, User }
+import ./billing
 import ./earning { Payments, Sale, Statement }
 import ./fields { Paging }
 import ./issues { Issue }
 import ./money { Copies, Money }
 import ./returns { History }
+import ./settling { Settled }
 
 pub fn add_routes(edit router: http.Router<User>) {
   router.query("GET /reports/profit", list_issues)
@@ -25,9 +27,10 @@ data WithShops is Json { profit: Flat<IssueProfit>, shops: List<Sale> }
 fn list_issues(publisher: Publisher, edit tx: Tx, paging: Paging) -> Page<IssueProfit> {
   page = tx.page<Issue>(access.issues(publisher.staff), "number", paging.page())
   histories = read_histories(publisher.staff, edit tx)
+  bills = read_bills(publisher.staff, edit tx, page.items)
   var items = List<IssueProfit>()
   for issue in page.items {
-    items.push(work_out(publisher.staff, edit tx, issue, histories).profit.value)
+    items.push(work_out(publisher.staff, edit tx, issue, histories, bills).profit.value)
   }
 
   Page { items, next: page.next }
@@ -36,12 +39,19 @@ fn list_issues(publisher: Publisher, edit tx: Tx, paging: Paging) -> Page<IssueP
 fn show_issue(publisher: Publisher, edit tx: Tx, number: Int) -> WithShops {
   issue = issues.find(publisher.staff, edit tx, number)
   histories = read_histories(publisher.staff, edit tx)
-  work_out(publisher.staff, edit tx, issue, histories)
+  bills = read_bills(publisher.staff, edit tx, [copy issue])
+  work_out(publisher.staff, edit tx, issue, histories, bills)
 }
 
 data Delivered is Row { shop_id: Int, copies: Copies, price: Money, returned: Copies? }
 
-fn work_out(staff: Staff, edit tx: Tx, issue: Issue, histories: Histories) -> WithShops {
+fn work_out(
+  staff: Staff,
+  edit tx: Tx,
+  issue: Issue,
+  histories: Histories,
+  bills: Bills,
+) -> WithShops {
   number = issue.number
   paid = row.required(tx.one<Payments>("""
     select
@@ -55,12 +65,16 @@ fn work_out(staff: Staff, edit tx: Tx, issue: Issue, histories: Histories) -> Wi
     from {access.deliveries(staff)} where issue = {number} order by shop_id
     """)
 
-  shops = deliveries.map(delivered => delivered.sale(histories))
+  shops = deliveries.map(
+    delivered => delivered.sale(histories, bills.get((delivered.shop_id, number.value)))
+  )
   statement = earning.statement(issue.shipped_on is not none, paid, shops)
   WithShops { profit: Flat(IssueProfit { issue: Flat(issue), statement: Flat(statement) }), shops }
 }
 
-fn Delivered.sale(self, histories: Histories) -> Sale {
+fn Delivered.sale(self, histories: Histories, bill: Settled?) -> Sale {
+  require (bill is not none) == (@returned is not none)
+
   // Each copy that was sent is counted once, as sold or as returned.
   claim result.shop_id == @shop_id and result.copies == @copies
   claim result.sold >= 0 and result.returned >= 0 and result.sold + result.returned == @copies
@@ -83,17 +97,31 @@ fn Delivered.sale(self, histories: Histories) -> Sale {
     }
   }
 
-  // Just the copies that were sold are paid for, at the delivery's own price and rate.
-  claim match @price.rate {
-    none => result.usd.units == result.sold * @price.amount.units
-    some(rate) =>
-      money.is_nearest(result.usd.units, result.sold * @price.amount.units * 100, rate.units)
+  // An estimate counts just the copies that were sold, at the delivery's own price and rate.
+  claim if bill is none {
+    match @price.rate {
+      none => result.usd.units == result.sold * @price.amount.units
+      some(rate) =>
+        money.is_nearest(result.usd.units, result.sold * @price.amount.units * 100, rate.units)
+    }
+  }
+
+  // A bill is worth what it has collected, and what's still due.
+  claim if bill is some(settled) {
+    result.collected == settled.collected
+      and result.unpaid == settled.unpaid
+      and result.usd == settled.collected + settled.unpaid
   }
 
   unsold = returns.count(@copies, @returned, histories.by_shop.get(@shop_id), histories.together)
   sold = @copies - unsold.copies
-  usd = @price.value(sold)
-    else panic("a delivery is only accepted if all of its copies have a value")
+  (collected, unpaid) = (bill?.collected else 0, bill?.unpaid else 0)
+  usd = if bill is not none {
+    collected + unpaid
+  } else {
+    @price.value(sold) else panic("a delivery is only accepted if all of its copies have a value")
+  }
+
   Sale {
     shop_id: @shop_id,
     copies: @copies,
@@ -101,7 +129,32 @@ fn Delivered.sale(self, histories: Histories) -> Sale {
     returned: unsold.copies,
     basis: unsold.basis,
     usd,
+    collected,
+    unpaid,
   }
+}
+
+// By shop and issue.
+type Bills = Map<(Int, Int), Settled>
+
+// Returns the bills for these issues. What each has collected depends on its shop's earlier ones.
+fn read_bills(staff: Staff, edit tx: Tx, wanted: [Issue]) -> Bills {
+  var bills = Bills()
+  numbers = wanted.map(issue => issue.number.value)
+  (first, last) = (numbers.min() else return bills, numbers.max() else return bills)
+  deliveries = access.deliveries(staff).where("issue <= {last}").read_only()
+  shop_ids = tx.all<Int>(
+    "select distinct shop_id from {deliveries} where issue >= {first} and sold is not null"
+  )
+  accounts =
+    billing.read_accounts(edit tx, shop_ids, deliveries, access.payments(staff).read_only())
+  for at, account in accounts {
+    for bill in account.bills() {
+      if bill.issue >= first { bills[(shop_ids[at], bill.issue)] = bill }
+    }
+  }
+
+  bills
 }
 
 // A shop's history is its latest reports, so that an estimate follows a change in its trade.
