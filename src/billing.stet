@@ -3,15 +3,17 @@
 import error
 import json { Json }
 import sql { Row }
-import server/db { Tx }
+import server/db { Page, Tx }
 import server/http
 import server/verbs { Verbs }
-import ./access { Deliveries, Payments, ShopOrStaff, User }
-import ./money { Currency, Units }
+import ./access { Deliveries, Payments, Publisher, ShopOrStaff, User }
+import ./fields { Paging }
+import ./money { Currency, Units, Usd }
 import ./settling { Account, Bill, Ledger, Payment }
 
 pub fn add_routes(edit router: http.Router<User>) {
   router.query("GET /shops/:id/statement", show_statement)
+  router.query("GET /reports/shops", list_shops)
 }
 
 data ShopBill is Row { shop_id: Int, bill: Bill }
@@ -78,4 +80,57 @@ fn decimal(hundredths: i128) -> json.Number {
 
   json.Number.of("{hundredths / 100}.{Int(hundredths % 100).zero_pad(2)}")
     else panic("that's a number")
+}
+
+data Shop is Row { id: Int, name: Text, received: Usd }
+
+data Standing {
+  shop_id: Int,
+  name: Text,
+  received: Usd,
+  collected: Usd,
+  credit: Usd,
+  unpaid: Usd,
+  oldest_due_issue: Int?,
+}
+
+Standing is Json { writes_null = true }
+
+// `received` comes from the payments, and the rest from settling them, so each checks the other.
+fn list_shops(publisher: Publisher, edit tx: Tx, paging: Paging) -> Page<Standing> {
+  staff = publisher.staff
+  payments = access.payments(staff).read_only()
+  shops: sql.Rows<Shop> = """
+    select id, name,
+      (select coalesce(sum(usd), 0) from {payments} where shop_id = account.id and not is_void) as received
+    from {access.shops(staff)}
+    """
+  page = tx.page<Shop>(shops, "id", paging.page())
+  ids = page.items.map(shop => shop.id)
+  accounts = read_accounts(edit tx, ids, access.deliveries(staff).read_only(), payments)
+  Page {
+    items: List.filled_by(ids.size, at => standing(page.items[at], accounts[at])),
+    next: page.next,
+  }
+}
+
+fn standing(shop: Shop, account: Account) -> Standing {
+  claim result.collected.units + result.credit.units
+    == settling.held(account.dollars) + settling.held(account.pounds)
+  claim match result.oldest_due_issue {
+    none => every bill in account.bills() { bill.due <= 0 }
+    some(oldest) => (any bill in account.bills() { bill.due > 0 and bill.issue == oldest })
+      and (every bill in account.bills() { bill.due <= 0 or bill.issue >= oldest })
+  }
+
+  bills = account.bills()
+  Standing {
+    shop_id: shop.id,
+    name: shop.name,
+    received: shop.received,
+    collected: bills.sum(bill => bill.collected),
+    credit: account.dollars.credit_usd + account.pounds.credit_usd,
+    unpaid: bills.sum(bill => bill.unpaid),
+    oldest_due_issue: bills.filter(bill => bill.due > 0).map(bill => bill.issue).min(),
+  }
 }

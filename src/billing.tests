@@ -1,6 +1,7 @@
 // Shops' accounts, as the ticket that added them describes. Deliveries and payments are shop A's.
 import json
 import keys
+import tasks
 import server/db { Schema }
 import server/scenarios { Reply }
 import server/test_db
@@ -44,6 +45,14 @@ fn collected(issues: [Int]) -> List<Text> {
   issues.flat_map(issue => profit_of(issue, ["collected"]))
 }
 
+// A is the first shop in the report, and B the second.
+fn standing_at(at: Int) -> List<Text> {
+  shown = publisher().get("/reports/shops")
+  ["received", "collected", "credit", "unpaid", "oldest_due_issue"].map(
+    field => shown.json_at("items.{at}.{field}")
+  )
+}
+
 fn change_price(delivery: Int, copies: Int, price: Str) {
   terms = json.object().int("copies", copies).raw("price", price).finish()
   expect publisher().put("/deliveries/{delivery}", terms).status() == 200
@@ -80,6 +89,8 @@ test "one payment for several issues is split to the cent" {
     for issue in 1..=3 { sell(a, issue, 10, pounds("300000", "100000")) }
     expect pay(a.id, pounds("9000000", "90000")).json_at("usd") == "100.00"
     expect collected([1, 2, 3]) == ["33.33", "33.34", "33.33"]
+    expect standing_at(0) == ["100.00", "100.00", "0.00", "0.00", "null"]
+    expect standing_at(1) == ["0.00", "0.00", "0.00", "0.00", "null"]
 
     // A later page still counts the bills that come before it.
     next = publisher().get("/reports/profit?limit=1").text_at("next")
@@ -125,6 +136,7 @@ test "each currency is settled separately" {
     expect fields_of(statement_of(a), ["due.USD", "due.LBP", "credit.USD", "credit.LBP"])
       == ["10.00", "0.00", "0.00", "1000000.00"]
     expect collected([1, 2]) == ["90.00", "90.00"]
+    expect standing_at(0) == ["190.00", "180.00", "10.00", "10.00", "1"]
     expect publisher().get("/reports/owed").json_at("received") == "0.00"
   })
 }
@@ -146,6 +158,7 @@ test "a late report, a backdated payment and a changed price each move money bet
     change_price(first, 20, dollars("5"))
     expect takings(1) == ["0.00", "50.00", "50.00"] and collected([2]) == ["105.00"]
     expect statement_of(a).json_at("credit.LBP") == "4500000.00"
+    expect standing_at(0) == ["150.00", "105.00", "45.00", "50.00", "1"]
   })
 }
 
@@ -208,5 +221,49 @@ test "a statement's total can be more pounds than fit in 64 bits" {
 
     _ = pay(a.id, pounds("0.95", "1"))
     expect statement_of(a).json_at("due.LBP") == "99999999999999999.05"
+  })
+}
+
+test "the shops report lists every shop by id, in pages, for the publisher alone" {
+  with_shops((a, b) => {
+    for client in [copy a.client, scene.add_staff()] {
+      expect client.get("/reports/shops").status() == 403
+    }
+
+    _ = pay(b.id, dollars("10"))
+    first = publisher().get("/reports/shops?limit=1")
+    expect first.int_at("items.size") == 1 and first.int_at("items.0.shop_id") == a.id
+    expect publisher().get("/reports/shops?after={first.text_at("next")}").json_at("items")
+      == `[{"shop_id":3,"name":"B","received":10.00,"collected":0.00,"credit":10.00,`
+        + `"unpaid":0.00,"oldest_due_issue":null}]`
+  })
+}
+
+test "an issue is still due if what's left of its bill is worth less than half a cent" {
+  with_shops((a, _) => {
+    sell(a, 2, 1, pounds("90001", "90000"))
+    _ = pay(a.id, pounds("90000", "90000"))
+    expect standing_at(0) == ["1.00", "1.00", "0.00", "0.00", "2"]
+  })
+}
+
+test "the shops report adds up while clerks pay and void, and the shop reports" {
+  set_time_limit(5m)
+  with_shops((a, _) => {
+    delivery = scene.deliver(a.id, 1, 40, dollars("5")).int_at("id")
+    mistake = pay(a.id, dollars("70")).int_at("id")
+    replies = simulate(only: [], () => tasks.map_index(5, task => match task {
+      0 => publisher().get("/reports/shops")
+      1 => scene.report(a.client, delivery, 30, 10)
+      2 => publisher().post("/payments/{mistake}/void", "")
+      else => pay(a.id, dollars("100"))
+    }))
+
+    cents = ["received", "collected", "credit"].map(field => {
+      replies[0].json_at("items.0.{field}").replace(".", "").to_int() else panic("it's a sum")
+    })
+
+    expect cents[0] == cents[1] + cents[2]
+    expect standing_at(0) == ["200.00", "150.00", "50.00", "0.00", "null"]
   })
 }

@@ -369,6 +369,26 @@ fn Books.expect_shops(self, issue: Int) {
   }
 }
 
+fn Books.expect_standings(self) {
+  shown = publisher().get("/reports/shops")
+  expect shown.int_at("items.size") == @shop_ids.size
+  for shop, id in @shop_ids {
+    account = @account(shop)
+    expect_figures(shown, "items.{shop}.", [
+      ("shop_id", id),
+      (
+        "received",
+        @payments.filter(payment => payment.shop == shop).sum(payment => payment.paid.cents()),
+      ),
+      ("collected", account.bills.sum(bill => bill.collected)),
+      ("credit", account.credit_cents),
+      ("unpaid", account.bills.sum(bill => bill.unpaid())),
+    ])
+    oldest = account.bills.first_where(bill => bill.due > 0).map(bill => "{bill.issue}")
+    expect shown.json_at("items.{shop}.oldest_due_issue") == (oldest else "null")
+  }
+}
+
 fn Books.expect_account(self, shop: Int) {
   shown = publisher().get("/shops/{@shop_ids[shop]}/statement")
   account = @account(shop)
@@ -480,6 +500,7 @@ fn Books.expect_reports(self) {
   profits = publisher().get("/reports/profit")
   for issue in 1..=issue_count { @expect_statement(profits, "items.{issue - 1}.", issue) }
   for shop in 0..@shop_ids.size { @expect_account(shop) }
+  @expect_standings()
   @expect_owed()
   @expect_renewals()
 }

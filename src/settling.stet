@@ -217,7 +217,7 @@ spec fn settles(ledger: Ledger, bills: [Bill], payments: [Payment]) -> Bool {
     and ledger.credit == max(0, total_paid(payments) - total_billed(bills))
 }
 
-spec fn held(ledger: Ledger) -> Int {
+pub spec fn held(ledger: Ledger) -> Int {
   ledger.bills.sum(bill => bill.collected.units) + ledger.credit_usd.units
 }
 
