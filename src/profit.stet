@@ -137,20 +137,25 @@ fn Delivered.sale(self, histories: Histories, bill: Settled?) -> Sale {
 // By shop and issue.
 type Bills = Map<(Int, Int), Settled>
 
+// Settling every shop in one go could take a request past its limits on CPU time and memory.
+const shops_at_once = 100
+
 // Returns the bills for these issues. What each has collected depends on its shop's earlier ones.
 fn read_bills(staff: Staff, edit tx: Tx, wanted: [Issue]) -> Bills {
   var bills = Bills()
   numbers = wanted.map(issue => issue.number.value)
   (first, last) = (numbers.min() else return bills, numbers.max() else return bills)
   deliveries = access.deliveries(staff).where("issue <= {last}").read_only()
-  shop_ids = tx.all<Int>(
-    "select distinct shop_id from {deliveries} where issue >= {first} and sold is not null"
-  )
-  accounts =
-    billing.read_accounts(edit tx, shop_ids, deliveries, access.payments(staff).read_only())
-  for at, account in accounts {
-    for bill in account.bills() {
-      if bill.issue >= first { bills[(shop_ids[at], bill.issue)] = bill }
+  shop_ids = tx.all<Int>("""
+    select distinct shop_id from {deliveries} where issue >= {first} and sold is not null
+    order by shop_id
+    """)
+  payments = access.payments(staff).read_only()
+  for batch in shop_ids.chunks(shops_at_once) {
+    for at, account in billing.read_accounts(edit tx, batch, deliveries, payments) {
+      for bill in account.bills() {
+        if bill.issue >= first { bills[(batch[at], bill.issue)] = bill }
+      }
     }
   }
 

@@ -96,6 +96,12 @@ def add_shop(seed):
     return SHIPPED * 30 * 5
 
 
+def sell(shop, issue, copies, price):
+    body = {"shop_id": shop, "issue": issue, "copies": copies, "price": price}
+    delivery = call("POST", "/deliveries", body)["id"]
+    call("PUT", f"/deliveries/{delivery}/report", {"sold": copies, "returned": 0})
+
+
 def enter_the_largest():
     """Returns the worth of the subscription. The rest is for issue 1, and nets ten million."""
     reader = call("POST", "/readers", {"name": "ن" * 200, "address": "ن" * 1000})["id"]
@@ -103,11 +109,45 @@ def enter_the_largest():
     for kind in ["advertisement", "cost"]:
         call("POST", "/entries", {"kind": kind, "issue": 1, "description": "x" * 200, "paid": most})
     shop = call("POST", "/accounts", {"name": "Wholesaler", "role": "shop"})["id"]
-    price = {"amount": 10**10, "currency": "LBP", "rate": 10**9}
-    body = {"shop_id": shop, "issue": 1, "copies": 10**6, "price": price}
-    delivery = call("POST", "/deliveries", body)["id"]
-    call("PUT", f"/deliveries/{delivery}/report", {"sold": 10**6, "returned": 0})
+    sell(shop, 1, 10**6, {"amount": 10**10, "currency": "LBP", "rate": 10**9})
     return subscribe(reader, 240, 10**6, 10**12, 100_000)
+
+
+def check_many_shops():
+    """More shops than a page holds, or than are settled at once, each pay a sum of their own."""
+    before = call("GET", f"/reports/profit/{SHIPPED}")["collected"]
+
+    def trade(dollars):
+        shop = call("POST", "/accounts", {"name": f"Kiosk {dollars}", "role": "shop"})["id"]
+        sell(shop, SHIPPED, 50, {"amount": 5, "currency": "USD"})
+        call("POST", "/payments", {"shop_id": shop, "paid": {"amount": dollars, "currency": "USD"}})
+        return shop, dollars
+
+    with ThreadPoolExecutor(4) as clerks:
+        paid = dict(clerks.map(trade, range(1, 251)))
+    issue = timed("profit with many shops", lambda: call("GET", f"/reports/profit/{SHIPPED}"))
+    assert issue["collected"] == before + sum(paid.values())
+    for lines in [issue["shops"], every_page("/reports/shops")]:
+        assert paid.items() <= {line["shop_id"]: line["collected"] for line in lines}.items()
+
+
+def check_largest_account():
+    """A shop has the largest bill for every issue, and clerks enter the largest payments at once."""
+    shop = call("POST", "/accounts", {"name": "ن" * 200, "role": "shop"})["id"]
+    for issue in range(1, SHIPPED + 1):
+        sell(shop, issue, 10**6, {"amount": 10**10, "currency": "LBP", "rate": 10**9})
+    body = {"shop_id": shop, "paid": {"amount": 10**12, "currency": "LBP", "rate": 100_000}}
+    with ThreadPoolExecutor(4) as clerks:
+        list(clerks.map(lambda _: call("POST", "/payments", body), range(200)))
+
+    statement = timed("the largest statement", lambda: call("GET", f"/shops/{shop}/statement"))
+    assert statement["due"] == {"USD": 0, "LBP": SHIPPED * 10**16 - 200 * 10**12}
+    shops = timed("shops", lambda: list(every_page("/reports/shops")))
+    assert shops[-1]["collected"] == 200 * 10**7 and shops[-1]["oldest_due_issue"] == 1
+    assert all(line["received"] == line["collected"] + line["credit"] for line in shops)
+    issues = list(every_page("/reports/profit"))
+    for figure in ["collected", "unpaid"]:
+        assert sum(line[figure] for line in shops) == sum(line[figure] for line in issues)
 
 
 def timed(name, work):
@@ -130,7 +170,7 @@ def check_bulk_reader():
     assert after["renewed"] == before["renewed"] + len(starts) - 1
 
     # Each takes about a tenth of a second, unless its work grows faster than the rows do.
-    for report in ["owed", "owed/readers", "profit", "profit/1", "renewals"]:
+    for report in ["owed", "owed/readers", "profit", "profit/1", "renewals", "shops"]:
         best = min(timeit.repeat(lambda: call("GET", f"/reports/{report}"), number=1, repeat=3))
         assert best < 2, f"the {report} report took {best:.1f} s"
 
@@ -162,6 +202,8 @@ def main():
     assert sum(issue["subscriptions"] for issue in issues) == owed["earned"]
     assert sum(issue["profit"] for issue in issues) == owed["earned"] + newsstand + 10**7
     assert 0 < renewals["renewed"] < renewals["due"]
+    check_many_shops()
+    check_largest_account()
     check_bulk_reader()
 
 
