@@ -82,7 +82,10 @@ test "each route keeps shops apart, and keeps the reports for the publisher" {
   access_test.run(with_magazine, set_up_shop, read_rows: test_db.rows)
 }
 
-// The test above can't watch the rows around these two, since each request only works once.
+// The test above can't tell whose a statement is, since it has no names. The last test here, and
+// billing.tests, keep statements apart.
+
+// The first test can't watch the rows around these two, since each request only works once.
 test "only staff add or ship issues, and anyone else's try changes nothing" {
   (path, body, status) =
     each(("/issues", `{"title":"Spring"}`, 201), ("/issues/1/shipment", `{}`, 200))
