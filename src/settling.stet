@@ -228,14 +228,7 @@ proof fn brought_in_all(payments: [Payment], amount: Int) {
     brought(payments, amount) == payments.sum(payment => payment.usd.units)
   }
 
-  if payments.last() is some(last) {
-    whole_value(last)
-    brought_in_all(payments[..payments.size - 1], amount)
-  }
-}
-
-proof fn whole_value(payment: Payment) {
-  claim part_value(payment, counts_as(payment)) == payment.usd.units and part_value(payment, 0) == 0
+  if payments.last() is some(last) { brought_in_all(payments[..payments.size - 1], amount) }
 }
 
 proof fn brought_so_far(payments: [Payment], next: Int, used: Int) {
@@ -245,7 +238,6 @@ proof fn brought_so_far(payments: [Payment], next: Int, used: Int) {
   }
 
   if payments.last() is some(last) and 0 <= next < payments.size {
-    whole_value(last)
     brought_in_all(payments[..next], total_paid(payments[..next]) + used)
     brought_so_far(payments[..payments.size - 1], next, used)
   }
