@@ -1,7 +1,11 @@
 # Notes
 
 ## Open questions about the spec
-None.
+- May a shop with no reports of its own be shown an estimate that comes from the other shops'? The
+  ticket for `expected` asks for the profit report's estimate, but that would tell the shop how the
+  others sell, against rules 6 and 14. With one other shop, it would be that shop's own rate of sale.
+  So its statement expects half, and can differ from the profit report until it first reports. Staff
+  read the same statement, since they quote it to the shop.
 
 ## Rules that must always hold
 1. Subscription money earned plus money still unearned equals money received, to the cent.
@@ -21,6 +25,9 @@ None.
     rates recorded on receipt.
 13. No bill is settled beyond its amount, and no shop has both credit and something due in one currency.
 14. A shop learns nothing of what another has paid or owes.
+15. Each of a shop's deliveries of a shipped issue is on its statement exactly once: as a bill if it's
+    reported, and as expected if it isn't.
+16. An expected sale is never a bill. It adds nothing to `due`, and uses up no credit.
 
 ## Other rules
 - The books are in US dollars.
@@ -60,7 +67,8 @@ None.
   from when it started. Staff have no limit, and can report for the shop.
 - A shop's history is its reports on the latest six issues that it has reported on, added together.
   So each new report can move the estimates of other issues. Half a copy counts as returned.
-- A shop with no history is estimated from the other shops', or as returning half if none has any.
+- In the profit reports, a shop with no history is estimated from the other shops', or as returning
+  half if none has any. On its statement it's always estimated as returning half.
 - A shop may learn from its own ids how many deliveries and payments there are.
 - A subscription has at most 240 issues, and a delivery a million copies. A payment or a delivery
   is worth at most ten million dollars. Amounts and rates have at most two decimal places.
