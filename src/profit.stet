@@ -11,9 +11,10 @@ import ./access { Publisher, Staff, User }
 import ./billing
 import ./earning { Payments, Sale, Statement }
 import ./fields { Paging }
+import ./history { Histories, read_histories }
 import ./issues { Issue }
 import ./money { Copies, Money }
-import ./returns { History }
+import ./returns
 import ./settling { Settled }
 
 pub fn add_routes(edit router: http.Router<User>) {
@@ -26,7 +27,7 @@ data WithShops is Json { profit: Flat<IssueProfit>, shops: List<Sale> }
 
 fn list_issues(publisher: Publisher, edit tx: Tx, paging: Paging) -> Page<IssueProfit> {
   page = tx.page<Issue>(access.issues(publisher.staff), "number", paging.page())
-  histories = read_histories(publisher.staff, edit tx)
+  histories = read_histories(edit tx, access.deliveries(publisher.staff).read_only())
   bills = read_bills(publisher.staff, edit tx, page.items)
   var items = List<IssueProfit>()
   for issue in page.items {
@@ -38,7 +39,7 @@ fn list_issues(publisher: Publisher, edit tx: Tx, paging: Paging) -> Page<IssueP
 
 fn show_issue(publisher: Publisher, edit tx: Tx, number: Int) -> WithShops {
   issue = issues.find(publisher.staff, edit tx, number)
-  histories = read_histories(publisher.staff, edit tx)
+  histories = read_histories(edit tx, access.deliveries(publisher.staff).read_only())
   bills = read_bills(publisher.staff, edit tx, [copy issue])
   work_out(publisher.staff, edit tx, issue, histories, bills)
 }
@@ -160,31 +161,4 @@ fn read_bills(staff: Staff, edit tx: Tx, wanted: [Issue]) -> Bills {
   }
 
   bills
-}
-
-// A shop's history is its latest reports, so that an estimate follows a change in its trade.
-const reports_in_history = 6
-
-data Histories { by_shop: Map<Int, History>, together: History? }
-data ShopHistory is Row { shop_id: Int, history: History }
-
-fn read_histories(staff: Staff, edit tx: Tx) -> Histories {
-  shops = tx.all<ShopHistory>("""
-    select shop_id, sum(copies)::bigint as copies, sum(returned)::bigint as returned
-    from (
-      select shop_id, copies, returned,
-        row_number() over (partition by shop_id order by issue desc) as age
-      from {access.deliveries(staff)} where returned is not null) report
-    where age <= {reports_in_history}
-    group by shop_id
-    """)
-  if shops.is_empty() { return Histories { by_shop: Map(), together: none } }
-
-  Histories {
-    by_shop: Map.of(shops, shop => (shop.shop_id, shop.history)),
-    together: History {
-      copies: shops.sum(shop => shop.history.copies),
-      returned: shops.sum(shop => shop.history.returned),
-    },
-  }
 }
