@@ -148,6 +148,11 @@ pub Issues is row_ids.Table {
 
 pub fn issues(_: Staff) -> sql.Writable<Issues, sql.Everyone> { Issues.rows() }
 
+// A shop's statement needs to know which of its deliveries are on sale.
+pub fn shipped_issues(_: ShopOrStaff) -> sql.Rows<Issues> {
+  Issues.rows().where("shipped_on is not null").read_only()
+}
+
 pub type Readers {}
 Readers is tables.Shared { name = "reader" }
 

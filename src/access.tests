@@ -139,6 +139,9 @@ test "nothing that a shop is sent depends on another shop's trade, or on the mag
       },
     )
 
+    // The shop has no history yet, so this is when an estimate could draw on its rival's.
+    expect outsider.client.get("/shops/{outsider.id}/statement").int_at("expected.size") == 1
+
     // A report is refused for several reasons, and any of them could give a delivery away.
     for id in [theirs, own, own + 1] {
       for (sold, returned) in [(1, 1), (20, 20), (30, 10), (7, 3)] {

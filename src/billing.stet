@@ -8,6 +8,8 @@ import server/http
 import server/verbs { Verbs }
 import ./access { Deliveries, Payments, Publisher, ShopOrStaff, User }
 import ./fields { Paging }
+import ./forecast { Expected, Unreported }
+import ./history { read_histories }
 import ./money { Currency, Units, Usd }
 import ./settling { Account, Bill, Ledger, Payment }
 
@@ -50,12 +52,13 @@ Totals is Json {
 }
 
 data Line is Json { issue: Int, currency: Currency, billed: Units, due: Units }
-data Statement is Json { due: Totals, credit: Totals, bills: List<Line> }
+data Statement is Json { due: Totals, credit: Totals, bills: List<Line>, expected: List<Expected> }
 
 fn show_statement(user: ShopOrStaff, edit tx: Tx, id: Int) -> Statement {
   _ = error.found(tx.one<Int>("select id from {access.reachable_shops(user)} where id = {id}"))
   deliveries = access.reachable_deliveries(user).read_only()
   account = read_accounts(edit tx, [id], deliveries, access.reachable_payments(user))[0]
+  expected = read_expected(user, edit tx, id)
 
   Account { dollars, pounds } = account
   Statement {
@@ -67,7 +70,20 @@ fn show_statement(user: ShopOrStaff, edit tx: Tx, id: Int) -> Statement {
       billed: bill.billed,
       due: bill.due,
     }),
+    expected,
   }
+}
+
+// This reads only the one shop's deliveries, even for staff, so that both get the same statement.
+fn read_expected(user: ShopOrStaff, edit tx: Tx, shop_id: Int) -> List<Expected> {
+  deliveries = access.reachable_deliveries(user).where("shop_id = {shop_id}").read_only()
+  unreported = tx.all<Unreported>("""
+    select issue, copies, amount, currency, rate from {deliveries}
+    where sold is null and issue in (select number from {access.shipped_issues(user)})
+    order by issue
+    """)
+  histories = read_histories(edit tx, deliveries)
+  unreported.map(delivery => delivery.expected(histories.by_shop.get(shop_id)))
 }
 
 fn total_due(ledger: Ledger) -> json.Number {

@@ -187,6 +187,19 @@ fn Books.takings(self, delivery: Delivery) -> Int {
   collected + unpaid
 }
 
+data Expected { delivery: Delivery, sold: Int }
+
+fn Expected.amount(self) -> Int { @sold * @delivery.price.hundredths() }
+
+// These are the profit report's estimates, as they would be if there were no other shops.
+fn Books.expected(self, shop: Int) -> List<Expected> {
+  alone = Books { ..copy self, deliveries: @deliveries.filter(other => other.shop == shop) }
+  alone.deliveries
+    .filter(delivery => delivery.issue <= @shipped and delivery.returned is none)
+    .sorted_by(delivery => delivery.issue)
+    .map(delivery => Expected { delivery, sold: delivery.copies - alone.returns(delivery).0 })
+}
+
 fn Books.holds(self, reader: Int, issue: Int) -> Bool {
   @subscriptions.any(paid => paid.reader == reader and paid.first <= issue <= paid.last)
 }
@@ -391,7 +404,7 @@ fn Books.expect_standings(self) {
 
 fn Books.expect_account(self, shop: Int) {
   shown = publisher().get("/shops/{@shop_ids[shop]}/statement")
-  account = @account(shop)
+  (account, expected) = (@account(shop), @expected(shop))
   for currency, credit in account.credit {
     due = account.bills.filter(bill => bill.price.currency() == currency).sum(bill => bill.due)
     expect_figures(shown, "", [("due.{currency}", due), ("credit.{currency}", credit)])
@@ -406,6 +419,21 @@ fn Books.expect_account(self, shop: Int) {
       ("due", bill.due),
     ])
   }
+
+  expect shown.int_at("expected.size") == expected.size
+  for at, line in expected {
+    expect shown.text_at("expected.{at}.currency") == line.delivery.price.currency()
+    expect_figures(shown, "expected.{at}.", [
+      ("issue", line.delivery.issue),
+      ("copies", line.delivery.copies),
+      ("sold", line.sold),
+      ("amount", line.amount()),
+    ])
+  }
+
+  // Each delivery of a shipped issue is there exactly once.
+  on_sale = @deliveries.filter(delivery => delivery.shop == shop and delivery.issue <= @shipped)
+  expect scene.issues_on(shown) == on_sale.map(delivery => delivery.issue).sorted()
 }
 
 // One copy that's been paid for and hasn't shipped.

@@ -103,3 +103,15 @@ pub fn payment_json(shop_id: Int, paid: Str, toward: Str? = none, paid_on: Str? 
 pub fn pay(shop_id: Int, paid: Str, toward: Str? = none, paid_on: Str? = none) -> Reply {
   publisher().post("/payments", payment_json(shop_id, paid, toward, paid_on))
 }
+
+// The issue of each of a statement's bills and expected lines, in order.
+pub fn issues_on(statement: Reply) -> List<Int> {
+  var issues = List<Int>()
+  for list in ["bills", "expected"] {
+    for at in 0..statement.int_at("{list}.size") {
+      issues.push(statement.int_at("{list}.{at}.issue"))
+    }
+  }
+
+  issues.sorted()
+}

@@ -1,0 +1,178 @@
+// Expected sales, as the ticket that added them describes. Deliveries and payments are shop A's.
+import json
+import keys
+import tasks
+import server/scenarios { Reply }
+import ./scene { Person, add_account, dollars, pay, pounds, publisher, with_server }
+
+with scenarios, Keys, keys.KeyChecks = scene.fake_keys()
+
+// Issues 1 to 9 have been added, and 1 to 8 have shipped.
+fn with_shops(test_scene: fn(Person, Person)) {
+  with_server(() => {
+    scene.add_issues(1, 9)
+    for number in 1..=8 { scene.ship(number) }
+    test_scene(add_account("A", "shop"), add_account("B", "shop"))
+  })
+}
+
+// Delivers copies at five dollars each, and returns the delivery's id.
+fn send(shop: Person, issue: Int, copies: Int) -> Int {
+  scene.deliver(shop.id, issue, copies, dollars("5")).int_at("id")
+}
+
+fn report(shop: Person, delivery: Int, sold: Int, returned: Int) {
+  expect scene.report(shop.client, delivery, sold, returned).status() == 200
+}
+
+fn own_statement(shop: Person) -> Reply { shop.client.get("/shops/{shop.id}/statement") }
+
+fn figures(shop: Person, paths: [Str]) -> List<Text> {
+  shown = own_statement(shop)
+  paths.map(path => shown.json_at(path))
+}
+
+// The issue, copies sold and amount of each expected line.
+fn lines(shop: Person) -> List<(Int, Int, Text)> {
+  shown = own_statement(shop)
+  List.filled_by(
+    shown.int_at("expected.size"),
+    at => (
+      shown.int_at("expected.{at}.issue"),
+      shown.int_at("expected.{at}.sold"),
+      shown.json_at("expected.{at}.amount"),
+    ),
+  )
+}
+
+// The shop sold three quarters of issue 1, and has issues 2 and 9. Returns the delivery of issue 2.
+fn stock_shelves(shop: Person) -> Int {
+  report(shop, send(shop, 1, 40), 30, 10)
+  _ = send(shop, 9, 20)
+  send(shop, 2, 20)
+}
+
+test "a delivery is expected to sell just while its issue has shipped" {
+  with_shops((a, _) => {
+    _ = stock_shelves(a)
+    before = own_statement(a)
+    expect before.json_at("expected")
+      == `[{"issue":2,"copies":20,"sold":15,"currency":"USD","amount":75.00}]`
+    expect figures(a, ["due.USD"]) == ["150.00"]
+    expect scene.add_staff().get("/shops/{a.id}/statement").body == before.body
+
+    scene.ship(9)
+    expect lines(a) == [(2, 15, "75.00"), (9, 15, "75.00")]
+
+    expect publisher().delete("/issues/9/shipment").status() == 204
+    expect own_statement(a).body == before.body
+  })
+}
+
+test "a report turns its line into a bill and moves the others, until it's withdrawn" {
+  with_shops((a, _) => {
+    second = stock_shelves(a)
+    report(a, second, 8, 12)
+    expect figures(a, ["expected", "bills.1.issue", "bills.1.billed"]) == ["[]", "2", "40.00"]
+    expect figures(a, ["due.USD"]) == ["190.00"]
+
+    scene.ship(9)
+    expect lines(a) == [(9, 13, "65.00")]
+
+    expect scene.add_staff().delete("/deliveries/{second}/report").status() == 204
+    expect lines(a) == [(2, 15, "75.00"), (9, 15, "75.00")]
+  })
+}
+
+test "an expected sale adds nothing to what's due, and uses up no credit" {
+  with_shops((a, _) => {
+    _ = stock_shelves(a)
+    totals = ["due.USD", "credit.USD"]
+    first = pay(a.id, dollars("200")).int_at("id")
+    expect figures(a, totals) == ["0.00", "50.00"]
+    expect lines(a) == [(2, 15, "75.00")]
+
+    _ = pay(a.id, dollars("100"))
+    expect figures(a, totals) == ["0.00", "150.00"]
+    shops = publisher().get("/reports/shops")
+    for field in ["collected", "credit"] { expect shops.json_at("items.0.{field}") == "150.00" }
+
+    expect scene.add_staff().post("/payments/{first}/void", "").status() == 204
+    expect figures(a, totals) == ["50.00", "0.00"]
+  })
+}
+
+fn change_terms(delivery: Int, copies: Int, price: Str) {
+  terms = json.object().int("copies", copies).raw("price", price).finish()
+  expect publisher().put("/deliveries/{delivery}", terms).status() == 200
+}
+
+test "a line in pounds stays in pounds, whatever the rate or the credit in dollars" {
+  with_shops((a, _) => {
+    report(a, send(a, 1, 40), 30, 10)
+    _ = pay(a.id, dollars("200"))
+    second = scene.deliver(a.id, 2, 10, pounds("450000", "90000")).int_at("id")
+    before = own_statement(a)
+    expect lines(a) == [(2, 7, "3150000.00")] and before.text_at("expected.0.currency") == "LBP"
+    expect before.json_at("credit.USD") == "50.00"
+
+    change_terms(second, 10, pounds("450000", "100000"))
+    expect own_statement(a).body == before.body
+    change_terms(second, 20, pounds("450000", "100000"))
+    expect lines(a) == [(2, 15, "6750000.00")]
+  })
+}
+
+test "lines are in order of issue, even at 0, and go by the same six reports as profit does" {
+  with_shops((a, _) => {
+    var ids = Map<Int, Int>()
+    for issue in [8, 3, 1, 5, 7, 2, 6, 4] { ids[issue] = send(a, issue, 10) }
+    report(a, ids[1], 0, 10)
+    expect lines(a).map(((issue, _, _)) => issue) == [2, 3, 4, 5, 6, 7, 8]
+    expect lines(a).all(((_, sold, amount)) => sold == 0 and amount == "0.00")
+
+    for issue in 2..=7 { report(a, ids[issue], 8, 2) }
+    expect lines(a) == [(8, 8, "40.00")]
+    expect publisher().get("/reports/profit/8").int_at("shops.0.sold") == 8
+    expect figures(a, ["due.USD"]) == ["240.00"]
+  })
+}
+
+test "the only delivery in the books is expected to sell half, on its own shop's statement alone" {
+  with_shops((a, b) => {
+    _ = send(a, 1, 5)
+    expect lines(a) == [(1, 2, "10.00")]
+    expect figures(a, ["bills", "due.USD"]) == ["[]", "0.00"]
+    expect figures(b, ["expected"]) == ["[]"]
+  })
+}
+
+test "a shop with no reports is expected to sell half, however the others sell and whoever asks" {
+  with_shops((a, b) => {
+    _ = send(a, 1, 100)
+    before = own_statement(a)
+    report(b, send(b, 1, 100), 93, 7)
+    expect lines(a) == [(1, 50, "250.00")]
+    for reader in [copy a.client, scene.add_staff(), publisher()] {
+      expect reader.get("/shops/{a.id}/statement").body == before.body
+    }
+
+    expect publisher().get("/reports/profit/1").int_at("shops.0.sold") == 93
+  })
+}
+
+test "each delivery is on the statement once, while one report is made and another withdrawn" {
+  set_time_limit(5m)
+  with_shops((a, _) => {
+    (first, second) = (send(a, 1, 40), send(a, 2, 20))
+    report(a, first, 30, 10)
+    replies = simulate(only: [], () => tasks.map_index(3, task => match task {
+      0 => own_statement(a)
+      1 => scene.report(a.client, second, 8, 12)
+      else => publisher().delete("/deliveries/{first}/report")
+    }))
+
+    expect scene.issues_on(replies[0]) == [1, 2]
+    expect lines(a) == [(1, 16, "80.00")]
+  })
+}
