@@ -11,7 +11,7 @@ import ./fields { Paging }
 import ./forecast { Expected, Unreported }
 import ./history { read_histories }
 import ./money { Currency, Units, Usd }
-import ./settling { Account, Bill, Ledger, Payment }
+import ./settling { Account, Bill, Payment }
 
 pub fn add_routes(edit router: http.Router<User>) {
   router.query("GET /shops/:id/statement", show_statement)
@@ -52,7 +52,14 @@ Totals is Json {
 }
 
 data Line is Json { issue: Int, currency: Currency, billed: Units, due: Units }
-data Statement is Json { due: Totals, credit: Totals, bills: List<Line>, expected: List<Expected> }
+
+data Statement is Json {
+  due: Totals,
+  credit: Totals,
+  bills: List<Line>,
+  expected: List<Expected>,
+  likely_due: Totals,
+}
 
 fn show_statement(user: ShopOrStaff, edit tx: Tx, id: Int) -> Statement {
   _ = error.found(tx.one<Int>("select id from {access.reachable_shops(user)} where id = {id}"))
@@ -61,8 +68,13 @@ fn show_statement(user: ShopOrStaff, edit tx: Tx, id: Int) -> Statement {
   expected = read_expected(user, edit tx, id)
 
   Account { dollars, pounds } = account
+  likely_due = Totals {
+    usd: decimal(forecast.likely_due(:usd, dollars, expected)),
+    lbp: decimal(forecast.likely_due(:lbp, pounds, expected)),
+  }
+
   Statement {
-    due: Totals { usd: total_due(dollars), lbp: total_due(pounds) },
+    due: Totals { usd: decimal(dollars.due()), lbp: decimal(pounds.due()) },
     credit: Totals { usd: decimal(dollars.credit), lbp: decimal(pounds.credit) },
     bills: account.bills().sorted_by(bill => bill.issue).map(bill => Line {
       issue: bill.issue,
@@ -71,6 +83,7 @@ fn show_statement(user: ShopOrStaff, edit tx: Tx, id: Int) -> Statement {
       due: bill.due,
     }),
     expected,
+    likely_due,
   }
 }
 
@@ -84,10 +97,6 @@ fn read_expected(user: ShopOrStaff, edit tx: Tx, shop_id: Int) -> List<Expected>
     """)
   histories = read_histories(edit tx, deliveries)
   unreported.map(delivery => delivery.expected(histories.by_shop.get(shop_id)))
-}
-
-fn total_due(ledger: Ledger) -> json.Number {
-  decimal(ledger.bills.sum(bill => i128(bill.due.units)))
 }
 
 // Writes a total just as Units would, which ten of the largest bills in pounds would overflow.

@@ -66,7 +66,7 @@ test "a bill in pounds is paid in parts, as the rate moves" {
     expect statement_of(a).body
       == `{"due":{"USD":0.00,"LBP":13500000.00},"credit":{"USD":0.00,"LBP":0.00},`
         + `"bills":[{"issue":1,"currency":"LBP","billed":13500000.00,"due":13500000.00}],`
-        + `"expected":[]}`
+        + `"expected":[],"likely_due":{"USD":0.00,"LBP":13500000.00}}`
 
     first = pay(a.id, pounds("6000000", "100000")).int_at("id")
     expect statement_of(a).json_at("due.LBP") == "7500000.00"

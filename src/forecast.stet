@@ -3,6 +3,7 @@ import json { Json }
 import sql { Row }
 import ./money { Copies, Currency, Money, Units }
 import ./returns { History }
+import ./settling { Ledger }
 
 // A delivery of an issue that has shipped, which the shop hasn't reported on.
 pub data Unreported is Row { issue: Int, copies: Copies, price: Money }
@@ -32,4 +33,23 @@ pub fn Unreported.expected(self, own: History?) -> Expected {
     currency: @price.currency,
     amount: @price.amount * sold,
   }
+}
+
+// The ledger has to be this currency's. Returns hundredths, since a total in pounds can be too
+// large for Units.
+pub fn likely_due(currency: Currency, ledger: Ledger, expected: [Expected]) -> i128 {
+  claim result == max(
+    0,
+    ledger.bills.sum(bill => bill.due.units)
+      + expected.sum(line => if line.currency == currency { line.amount.units } else { 0 })
+      - ledger.credit,
+  )
+
+  // A shop is never asked for this currency on account of copies that are priced in the other.
+  claim if ledger.credit >= 0 and expected.all(line => line.currency != currency) {
+    result <= max(0, ledger.bills.sum(bill => bill.due.units))
+  }
+
+  coming = expected.filter(line => line.currency == currency).sum(line => i128(line.amount.units))
+  max(0, ledger.due() + coming - ledger.credit)
 }

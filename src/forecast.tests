@@ -58,11 +58,12 @@ test "a delivery is expected to sell just while its issue has shipped" {
     before = own_statement(a)
     expect before.json_at("expected")
       == `[{"issue":2,"copies":20,"sold":15,"currency":"USD","amount":75.00}]`
-    expect figures(a, ["due.USD"]) == ["150.00"]
+    expect figures(a, ["due.USD", "likely_due"]) == ["150.00", `{"USD":225.00,"LBP":0.00}`]
     expect scene.add_staff().get("/shops/{a.id}/statement").body == before.body
 
     scene.ship(9)
     expect lines(a) == [(2, 15, "75.00"), (9, 15, "75.00")]
+    expect figures(a, ["likely_due.USD"]) == ["300.00"]
 
     expect publisher().delete("/issues/9/shipment").status() == 204
     expect own_statement(a).body == before.body
@@ -74,31 +75,33 @@ test "a report turns its line into a bill and moves the others, until it's withd
     second = stock_shelves(a)
     report(a, second, 8, 12)
     expect figures(a, ["expected", "bills.1.issue", "bills.1.billed"]) == ["[]", "2", "40.00"]
-    expect figures(a, ["due.USD"]) == ["190.00"]
+    expect figures(a, ["due.USD", "likely_due.USD"]) == ["190.00", "190.00"]
 
     scene.ship(9)
     expect lines(a) == [(9, 13, "65.00")]
+    expect figures(a, ["likely_due.USD"]) == ["255.00"]
 
     expect scene.add_staff().delete("/deliveries/{second}/report").status() == 204
     expect lines(a) == [(2, 15, "75.00"), (9, 15, "75.00")]
+    expect figures(a, ["likely_due.USD"]) == ["300.00"]
   })
 }
 
 test "an expected sale adds nothing to what's due, and uses up no credit" {
   with_shops((a, _) => {
     _ = stock_shelves(a)
-    totals = ["due.USD", "credit.USD"]
+    totals = ["due.USD", "credit.USD", "likely_due.USD"]
     first = pay(a.id, dollars("200")).int_at("id")
-    expect figures(a, totals) == ["0.00", "50.00"]
+    expect figures(a, totals) == ["0.00", "50.00", "25.00"]
     expect lines(a) == [(2, 15, "75.00")]
 
     _ = pay(a.id, dollars("100"))
-    expect figures(a, totals) == ["0.00", "150.00"]
+    expect figures(a, totals) == ["0.00", "150.00", "0.00"]
     shops = publisher().get("/reports/shops")
     for field in ["collected", "credit"] { expect shops.json_at("items.0.{field}") == "150.00" }
 
     expect scene.add_staff().post("/payments/{first}/void", "").status() == 204
-    expect figures(a, totals) == ["50.00", "0.00"]
+    expect figures(a, totals) == ["50.00", "0.00", "125.00"]
   })
 }
 
@@ -115,6 +118,7 @@ test "a line in pounds stays in pounds, whatever the rate or the credit in dolla
     before = own_statement(a)
     expect lines(a) == [(2, 7, "3150000.00")] and before.text_at("expected.0.currency") == "LBP"
     expect before.json_at("credit.USD") == "50.00"
+    expect before.json_at("likely_due") == `{"USD":0.00,"LBP":3150000.00}`
 
     change_terms(second, 10, pounds("450000", "100000"))
     expect own_statement(a).body == before.body
@@ -134,7 +138,7 @@ test "lines are in order of issue, even at 0, and go by the same six reports as 
     for issue in 2..=7 { report(a, ids[issue], 8, 2) }
     expect lines(a) == [(8, 8, "40.00")]
     expect publisher().get("/reports/profit/8").int_at("shops.0.sold") == 8
-    expect figures(a, ["due.USD"]) == ["240.00"]
+    expect figures(a, ["due.USD", "likely_due.USD"]) == ["240.00", "280.00"]
   })
 }
 
@@ -142,8 +146,8 @@ test "the only delivery in the books is expected to sell half, on its own shop's
   with_shops((a, b) => {
     _ = send(a, 1, 5)
     expect lines(a) == [(1, 2, "10.00")]
-    expect figures(a, ["bills", "due.USD"]) == ["[]", "0.00"]
-    expect figures(b, ["expected"]) == ["[]"]
+    expect figures(a, ["bills", "due.USD", "likely_due.USD"]) == ["[]", "0.00", "10.00"]
+    expect figures(b, ["expected", "likely_due"]) == ["[]", `{"USD":0.00,"LBP":0.00}`]
   })
 }
 
@@ -158,6 +162,20 @@ test "a shop with no reports is expected to sell half, however the others sell a
     }
 
     expect publisher().get("/reports/profit/1").int_at("shops.0.sold") == 93
+  })
+}
+
+test "what's likely due can be more pounds than fit in 64 bits" {
+  with_shops((a, _) => {
+    scene.add_issues(10, 11)
+    for number in 9..=11 { scene.ship(number) }
+    report(a, send(a, 1, 1), 1, 0)
+    for issue in 2..=11 {
+      _ = scene.deliver(a.id, issue, 1_000_000, pounds("10000000000", "1000000000"))
+    }
+
+    _ = pay(a.id, pounds("0.95", "1"))
+    expect figures(a, ["likely_due"]) == [`{"USD":5.00,"LBP":99999999999999999.05}`]
   })
 }
 

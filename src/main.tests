@@ -407,7 +407,12 @@ fn Books.expect_account(self, shop: Int) {
   (account, expected) = (@account(shop), @expected(shop))
   for currency, credit in account.credit {
     due = account.bills.filter(bill => bill.price.currency() == currency).sum(bill => bill.due)
-    expect_figures(shown, "", [("due.{currency}", due), ("credit.{currency}", credit)])
+    coming = expected.filter(line => line.delivery.price.currency() == currency)
+    expect_figures(shown, "", [
+      ("due.{currency}", due),
+      ("credit.{currency}", credit),
+      ("likely_due.{currency}", max(0, due + coming.sum(line => line.amount()) - credit)),
+    ])
   }
 
   expect shown.int_at("bills.size") == account.bills.size

@@ -24,6 +24,9 @@ pub data Settled {
 // total in pounds can be too large for Units.
 pub data Ledger { bills: List<Settled>, credit: i128, credit_usd: Usd }
 
+// In hundredths, like `credit`.
+pub fn Ledger.due(self) -> i128 { @bills.sum(bill => i128(bill.due.units)) }
+
 pub data Account { dollars: Ledger, pounds: Ledger }
 
 // Those in dollars come first.
