@@ -150,6 +150,20 @@ def check_largest_account():
         assert sum(line[figure] for line in shops) == sum(line[figure] for line in issues)
 
 
+def check_largest_forecast():
+    """A shop that sold out of issue 1 has the largest delivery of every other, shipped or not."""
+    shop = call("POST", "/accounts", {"name": "Distributor", "role": "shop"})["id"]
+    price = {"amount": 10**10, "currency": "LBP", "rate": 10**9}
+    sell(shop, 1, 10**6, price)
+    for issue in range(2, ISSUES + 1):
+        body = {"shop_id": shop, "issue": issue, "copies": 10**6, "price": price}
+        call("POST", "/deliveries", body)
+
+    statement = timed("the largest forecast", lambda: call("GET", f"/shops/{shop}/statement"))
+    assert [line["amount"] for line in statement["expected"]] == [10**16] * (SHIPPED - 1)
+    assert statement["likely_due"] == {"USD": 0, "LBP": SHIPPED * 10**16}
+
+
 def timed(name, work):
     began = time.monotonic()
     result = work()
@@ -204,6 +218,7 @@ def main():
     assert 0 < renewals["renewed"] < renewals["due"]
     check_many_shops()
     check_largest_account()
+    check_largest_forecast()
     check_bulk_reader()
 
 
