@@ -64,3 +64,16 @@ test "an entry keeps the day it was paid, which can't be in the future" {
     expect publisher().get("/reports/profit/1").json_at("costs") == "10.00"
   })
 }
+
+test "an advertisement whose rate was typed as 89.500 is refused" {
+  with_server(() => {
+    add_issues(1, 1)
+    refusal = enter("advertisement", 1, pounds("8950000", "89.500"))
+    expect refusal.status() == 400 and refusal.text_at("field") == "paid.rate"
+    expect publisher().get("/entries").int_at("items.size") == 0
+    for (rate, usd) in [("1000", "8950.00"), ("89500", "100.00")] {
+      entered = enter("advertisement", 1, pounds("8950000", rate))
+      expect entered.status() == 201 and entered.json_at("usd") == usd
+    }
+  })
+}
