@@ -192,5 +192,16 @@ pub Migrations is db.Schema {
         and (new.is_void or not old.is_void)
         """,
     ),
+    // These aren't check constraints, since a row that has a lower rate can still be voided or
+    // reported on. Only a delivery's rate can change.
+    db_rules.on_insert("subscription_rate", "subscription", "new.rate is null or new.rate >= 1000"),
+    db_rules.on_insert("entry_rate", "entry", "new.rate is null or new.rate >= 1000"),
+    db_rules.on_insert("payment_rate", "payment", "new.rate is null or new.rate >= 1000"),
+    db_rules.on_insert("delivery_rate", "delivery", "new.rate is null or new.rate >= 1000"),
+    db_rules.on_update(
+      "changed_delivery_rate",
+      "delivery",
+      "new.rate is null or new.rate >= 1000 or new.rate is not distinct from old.rate",
+    ),
   ]
 }

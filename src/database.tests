@@ -3,6 +3,7 @@ import keys
 import sql
 import server/scenarios
 import server/test_db
+import ./money
 import ./scene { dollars, pounds, with_server }
 
 with scenarios, Keys, keys.KeyChecks = scene.fake_keys()
@@ -149,5 +150,37 @@ test "a shop's payment has its exact value, and isn't dollars toward pounds" {
       values (2, 10, 'USD', '2027-03-01', 'LBP', 10)
       """)
       .contains("payment_check")
+  })
+}
+
+// Each of these is otherwise in order, since no pounds are worth no dollars at any rate.
+fn outcomes_at(rate: money.Rate) -> List<Text> {
+  [
+    outcome("""
+      insert into subscription
+        (reader_id, first_issue, last_issue, amount, currency, rate, paid_on, usd, is_void)
+      values (1, 1, 1, 0, 'LBP', {rate}, '2027-03-01', 0, true)
+      """),
+    outcome("""
+      insert into entry (kind, issue, description, amount, currency, rate, paid_on, usd)
+      values ('cost', 1, 'Paper', 0, 'LBP', {rate}, '2027-03-01', 0)
+      """),
+    outcome("""
+      insert into payment (shop_id, amount, currency, rate, paid_on, toward, usd)
+      values (2, 0, 'LBP', {rate}, '2027-03-01', 'LBP', 0)
+      """),
+    outcome("""
+      insert into delivery (shop_id, issue, copies, amount, currency, rate)
+      values (2, 3, 1, 0, 'LBP', {rate})
+      """),
+    outcome("update delivery set currency = 'LBP', rate = {rate} where issue = 2"),
+  ]
+}
+
+test "no table takes a new rate below 1,000" {
+  with_books(() => {
+    for refusal in outcomes_at(999.99) { expect refusal.contains("_rate") }
+    expect outcomes_at(1000).all(result => result == "saved")
+    expect outcome("update delivery set rate = 999.99 where issue = 2").contains("_rate")
   })
 }
