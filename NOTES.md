@@ -28,6 +28,7 @@
 15. Each of a shop's deliveries of a shipped issue is on its statement exactly once: as a bill if it's
     reported, and as expected if it isn't.
 16. An expected sale is never a bill. It adds nothing to `due`, and uses up no credit.
+17. No rate below 1,000 is accepted, and whatever is already in the books at one keeps its value.
 
 ## Other rules
 - The books are in US dollars.
@@ -55,7 +56,8 @@
 - Late entries, voids and reports change the profit of issues that have shipped. No period is closed.
 - A shop has one delivery of each issue. Staff change it to send more copies, until the shop reports.
 - A delivery's price can be changed at any time. One in pounds carries the rate that's expected, which
-  values only what's estimated or still due.
+  values only what's estimated or still due. If that's below 1,000, any change to the delivery's
+  copies or price has to correct it too.
 - A shop's payment may be for nothing, as a cost may. It never changes, but for being voided for good.
 - A report of no sales, or of free copies, is a bill for nothing, and is listed in the statement.
 - A bill is due until its last pound is paid, even if what's left is worth less than half a cent.

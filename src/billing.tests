@@ -220,7 +220,7 @@ test "a statement's total can be more pounds than fit in 64 bits" {
       sell(a, number, 1_000_000, pounds("10000000000", "1000000000"))
     }
 
-    _ = pay(a.id, pounds("0.95", "1"))
+    _ = pay(a.id, pounds("0.95", "1000"))
     expect statement_of(a).json_at("due.LBP") == "99999999999999999.05"
   })
 }

@@ -9,7 +9,7 @@ import server/verbs { Verbs }
 import ./access { ShopOrStaff, Staff, User }
 import ./fields { Paging }
 import ./issues
-import ./money { Copies, Money }
+import ./money { Copies, Money, NewMoney }
 
 pub fn add_routes(edit router: http.Router<User>) {
   router.change("POST /deliveries", deliver)
@@ -36,7 +36,7 @@ Delivery is Json { writes_null = true }
 
 type Sent = Copies where it >= 1
 
-data NewDelivery is Json { shop_id: Int, issue: Int, copies: Sent, price: Money }
+data NewDelivery is Json { shop_id: Int, issue: Int, copies: Sent, price: NewMoney }
 
 fn deliver(staff: Staff, edit tx: Tx, new: NewDelivery) -> Created<Delivery> {
   _ = fields.value("price", new.price, new.copies)
@@ -67,7 +67,7 @@ fn already_reported() -> error.Error {
   error.conflict("The shop has reported. Staff can withdraw that report.", code: "already_reported")
 }
 
-data Terms is Json { copies: Sent, price: Money }
+data Terms is Json { copies: Sent, price: NewMoney }
 
 // This is for sending a shop more copies, and for correcting the price or the expected rate.
 fn replace_terms(staff: Staff, edit tx: Tx, id: Int, new: Terms) -> Delivery {
@@ -76,7 +76,7 @@ fn replace_terms(staff: Staff, edit tx: Tx, id: Int, new: Terms) -> Delivery {
   delivery = error.found(tx.find<Delivery>(deliveries, id))
   if delivery.returned is not none and new.copies != delivery.copies { fail already_reported() }
 
-  changed = Delivery { ..delivery, copies: new.copies, price: new.price }
+  changed = Delivery { ..delivery, copies: new.copies, price: new.price.money() }
   tx.save(deliveries, delivery, changed)
   changed
 }

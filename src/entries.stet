@@ -10,7 +10,7 @@ import server/verbs { Verbs }
 import ./access { Entries, Staff, User }
 import ./fields { Name, Paging }
 import ./issues
-import ./money { Money, Usd }
+import ./money { Money, NewMoney, Usd }
 
 pub fn add_routes(edit router: http.Router<User>) {
   router.change("POST /entries", add_entry)
@@ -37,7 +37,7 @@ data NewEntry is Json {
   kind: Kind,
   issue: Int,
   description: Name,
-  paid: Money,
+  paid: NewMoney,
   paid_on: Date? = none,
 }
 

@@ -3,7 +3,7 @@ import error
 import time { Date }
 import tzdata
 import server/owned
-import ./money { Copies, Money, Value }
+import ./money { Copies, NewMoney, Value }
 
 // Reads a list's `after` and `limit` from the query string.
 pub type Paging = owned.Wanted<100>
@@ -25,6 +25,6 @@ pub fn day_so_far(field: Str, given: Date?) -> Date {
 }
 
 // Returns what `count` times this money is worth. Fails with 400 if that's too much for the books.
-pub fn value(field: Str, given: Money, count: Copies = 1) -> Value {
-  error.check_field(field, given.value(count), "must come to at most 10,000,000 dollars")
+pub fn value(field: Str, given: NewMoney, count: Copies = 1) -> Value {
+  error.check_field(field, given.money().value(count), "must come to at most 10,000,000 dollars")
 }

@@ -174,7 +174,7 @@ test "what's likely due can be more pounds than fit in 64 bits" {
       _ = scene.deliver(a.id, issue, 1_000_000, pounds("10000000000", "1000000000"))
     }
 
-    _ = pay(a.id, pounds("0.95", "1"))
+    _ = pay(a.id, pounds("0.95", "1000"))
     expect figures(a, ["likely_due"]) == [`{"USD":5.00,"LBP":99999999999999999.05}`]
   })
 }

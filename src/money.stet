@@ -12,8 +12,11 @@ pub type Value = Usd where 0 <= it <= 10_000_000
 pub type Units = Decimal(2)
 pub type Amount = Units where 0 <= it <= 1_000_000_000_000
 
-// Pounds to the dollar.
+// Pounds to the dollar. The books may hold a rate that's lower than a request can give.
 pub type Rate = Units where 1 <= it <= 1_000_000_000
+
+// A lower one is a slip, such as 89.500 for 89,500.
+pub type NewRate = Units where 1000 <= it <= 1_000_000_000
 
 pub type Copies = Int where 0 <= it <= 1_000_000
 
@@ -34,6 +37,14 @@ pub data Money { amount: Amount, currency: Currency, rate: Rate? = none }
 
 pub Money is Json
 pub Money is Row
+
+// Money as a request gives it.
+pub data NewMoney { amount: Amount, currency: Currency, rate: NewRate? = none }
+  where (currency == :lbp) == (rate is not none), "needs a rate if it's in LBP, and none if in USD"
+
+pub NewMoney is Json
+
+pub fn NewMoney.money(self) -> Money { Money { amount: @amount, currency: @currency, rate: @rate } }
 
 // Returns what `count` times this money is worth, or none if that's too much to be a Value.
 pub fn Money.value(self, count: Copies = 1) -> Value? {

@@ -22,13 +22,16 @@ test "money that's worth over ten million dollars has no value" {
 
 test "pounds need a rate, and dollars can't have one" {
   expect json.decode<Money>(`{"amount":5,"currency":"LBP","rate":2}`) == pounds(5, 2)
+  expect json.decode<NewMoney>(`{"amount":5,"currency":"LBP","rate":2000}`).money()
+    == pounds(5, 2000)
   text = each(
     `{"amount":5,"currency":"LBP"}`,
     `{"amount":5,"currency":"LBP","rate":0}`,
     `{"amount":5,"currency":"USD","rate":2}`,
+    `{"amount":5,"currency":"USD","rate":2000}`,
     `{"amount":-5,"currency":"USD"}`,
     `{"amount":5.001,"currency":"USD"}`,
     `{"amount":5,"currency":"EUR"}`,
   )
-  expect json.try_decode<Money>(text) is none
+  expect json.try_decode<Money>(text) is none and json.try_decode<NewMoney>(text) is none
 }

@@ -9,7 +9,7 @@ import server/row
 import server/verbs { Verbs }
 import ./access { ShopOrStaff, Staff, User }
 import ./fields { Paging }
-import ./money { Currency, Money, Usd }
+import ./money { Currency, Money, NewMoney, Usd }
 
 pub fn add_routes(edit router: http.Router<User>) {
   router.change("POST /payments", add_payment)
@@ -30,7 +30,7 @@ data Payment is Json, Row {
 
 data NewPayment is Json {
   shop_id: Int,
-  paid: Money,
+  paid: NewMoney,
   paid_on: Date? = none,
   toward: Currency? = none,
 }

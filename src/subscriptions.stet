@@ -12,7 +12,7 @@ import server/verbs { Verbs }
 import ./access { Staff, User }
 import ./earning { Balance, Promise, Term }
 import ./fields { IssueNumber, Paging }
-import ./money { Money, Usd }
+import ./money { Money, NewMoney, Usd }
 import ./readers
 
 pub fn add_routes(edit router: http.Router<User>) {
@@ -43,7 +43,7 @@ data NewSubscription is Json {
   reader_id: Int,
   issues: Term,
   first_issue: IssueNumber? = none,
-  paid: Money,
+  paid: NewMoney,
   paid_on: Date? = none,
 }
 
