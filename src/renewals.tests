@@ -79,3 +79,39 @@ test "a reader who had two copies comes back once, after the longer one" {
     expect publisher().get("/reports/renewals").int_at("issues.1.came_back") == 1
   })
 }
+
+// Ships these issues to one reader, who has these subscriptions.
+fn expect_overall(shipped: Int, runs: [(Int, Int)], expected: [Str]) {
+  add_issues(1, shipped)
+  _ = reader_of(runs)
+  for number in 1..=shipped { ship(number) }
+  expect overall().join(" ") == expected.join(" ")
+}
+
+fn copies(count: Size, first: Int, last: Int) -> List<(Int, Int)> {
+  List.filled(count, (first, last))
+}
+
+// The last issue, and how many were due and renewed, for each of the report's lines.
+fn lines() -> List<(Int, Int, Int)> {
+  shown = publisher().get("/reports/renewals")
+  List.filled_by(
+    shown.int_at("issues.size"),
+    at => (
+      shown.int_at("issues.{at}.last_issue"),
+      shown.int_at("issues.{at}.due"),
+      shown.int_at("issues.{at}.renewed"),
+    ),
+  )
+}
+
+test "a reader with two copies who renews once has renewed one of them" {
+  with_server(() => {
+    expect_overall(6, [(1, 6), (2, 3), (4, 9)], ["2", "1", "0", "50.0"])
+    expect lines() == [(3, 1, 1), (6, 1, 0)]
+  })
+}
+
+test "a library that renews one of 30 copies has lost the other 29" {
+  with_server(() => expect_overall(6, copies(30, 1, 6) + [(7, 12)], ["30", "1", "0", "3.3"]))
+}
