@@ -489,13 +489,22 @@ fn Books.expect_owed(self) {
 
 type Outcome = renewed | came_back | lapsed
 
-// Returns none if no subscription of theirs ends with this issue.
-fn Books.outcome(self, reader: Int, last_issue: Int) -> Outcome? {
+// Each subscription of theirs that ends with this issue uses up one of those that start with the
+// next issue that they get, while there are any left.
+fn Books.outcomes(self, reader: Int, last_issue: Int) -> List<Outcome> {
   theirs = @subscriptions.filter(paid => paid.reader == reader)
-  began = try theirs.filter(paid => paid.last == last_issue).map(paid => paid.first).min()
-  if theirs.any(next => began < next.first <= last_issue + 1 <= next.last) { return :renewed }
-  if @holds(reader, last_issue + 1) { return :lapsed }  // Only a second copy has lapsed.
-  if theirs.any(next => next.first > last_issue) { :came_back } else { :lapsed }
+  received = theirs.flat_map(paid => range_of(paid.first, paid.last))
+  next_issue = received.filter(issue => issue > last_issue).min()
+  var unused = theirs.filter(paid => paid.first == next_issue), outcomes = List<Outcome>()
+  for ended in theirs {
+    if ended.last != last_issue { continue }
+    outcomes.push(match unused.pop() {
+      none => :lapsed
+      some(sequel) => if sequel.first == last_issue + 1 { :renewed } else { :came_back }
+    })
+  }
+
+  outcomes
 }
 
 fn expect_outcomes(reply: Reply, prefix: Str, outcomes: [Outcome]) {
@@ -517,7 +526,7 @@ fn Books.expect_renewals(self) {
   shown = publisher().get("/reports/renewals")
   var overall = List<Outcome>(), lines = 0
   for issue in 1..=@shipped {
-    outcomes = range_of(0, @reader_ids.size - 1).filter_map(reader => @outcome(reader, issue))
+    outcomes = range_of(0, @reader_ids.size - 1).flat_map(reader => @outcomes(reader, issue))
     if outcomes.is_empty() { continue }
     expect shown.int_at("issues.{lines}.last_issue") == issue
     expect_outcomes(shown, "issues.{lines}.", outcomes)

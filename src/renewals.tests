@@ -115,3 +115,34 @@ test "a reader with two copies who renews once has renewed one of them" {
 test "a library that renews one of 30 copies has lost the other 29" {
   with_server(() => expect_overall(6, copies(30, 1, 6) + [(7, 12)], ["30", "1", "0", "3.3"]))
 }
+
+type Early = Int where 1 <= it <= 6
+type Ends = List<(Early, Early)> where it.size <= 8
+
+// How many were due, and how many of those renewed or came back.
+fn due_and_kept() -> (Int, Int) {
+  shown = publisher().get("/reports/renewals")
+  (shown.int_at("due"), shown.int_at("renewed") + shown.int_at("came_back"))
+}
+
+test "every copy that ends is due, and one more subscription keeps at most one" (ends: Ends) {
+  set_time_limit(5m)
+  with_server(() => {
+    add_issues(1, 6)
+    for number in 1..=6 { ship(number) }
+    reader = add_reader("A reader")
+    for (one, other) in ends {
+      _ = scene.subscribe(reader, (one - other).abs() + 1, dollars("20"), min(one, other))
+    }
+
+    // Each of these runs to issue 9, so it isn't due itself.
+    (_, kept_before) = due_and_kept()
+    for first in 1..=8 {
+      id = scene.subscribe(reader, 10 - first, dollars("20"), first).int_at("id")
+      (due, kept) = due_and_kept()
+      expect kept <= kept_before + 1
+      expect due == ends.size
+      expect publisher().post("/subscriptions/{id}/void", "").status() == 204
+    }
+  })
+}
