@@ -29,6 +29,7 @@
     reported, and as expected if it isn't.
 16. An expected sale is never a bill. It adds nothing to `due`, and uses up no credit.
 17. No rate below 1,000 is accepted, and whatever is already in the books at one keeps its value.
+18. One subscription never counts as the renewal or return of more than one other.
 
 ## Other rules
 - The books are in US dollars.
@@ -44,12 +45,7 @@
 - A subscription's odd cents go to its last issues. It may be free, and then still owes copies.
 - Voiding a subscription doesn't move the reader's later ones, and undoing a shipment moves none.
 - There are no refunds. A mistake can be voided, which takes all of it off the books.
-- A renewal is a later subscription that leaves the reader with no issue missed. A reader who returns
-  after a gap is counted apart.
-- A dropped second copy counts as due and not renewed, since a paid copy was lost. So with issues 1-6
-  and 2-3, the rate is 0% once 3 ships.
-- A reader is due to renew when a subscription's last issue ships, so the latest issue's rate can
-  still rise. Copies that end together are due once. A renewal has to start later and end later.
+- A subscription is due when its last issue ships, so the latest issue's renewal rate can still rise.
 - Every cost belongs to an issue, so overheads go to the one in preparation. A cost counts at once,
   and an issue shows a loss until it ships.
 - An advertisement is entered when it's paid for, and is earned when its issue ships.

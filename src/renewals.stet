@@ -1,4 +1,4 @@
-// The publisher's report of how many readers stay when their last issue has shipped.
+// The publisher's report of how many subscriptions are renewed when their last issue has shipped.
 import format { Flat }
 import json { Json }
 import sql { Row }
@@ -11,7 +11,7 @@ pub fn add_routes(edit router: http.Router<User>) { router.query("GET /reports/r
 
 type Percent = Decimal(1)
 
-// Of the readers who were due to renew, some did with no issue missed, and some came back later.
+// Of the subscriptions that have ended, some were renewed at once, and some only after a gap.
 data Counts is Json, Row { due: Int, renewed: Int, came_back: Int }
 
 data Outcome { counts: Flat<Counts>, renewed_percent: Percent? }
@@ -32,29 +32,26 @@ data Renewals is Json { overall: Flat<Outcome>, issues: List<IssueOutcome> }
 fn show(publisher: Publisher, edit tx: Tx) -> Renewals {
   subscriptions = access.subscriptions(publisher.staff).where("not is_void")
 
-  // A reader with several copies that end together is due once. Those are merged before the join,
-  // or it would pair each of a bulk reader's copies with each of the later ones.
-  //
-  // A sequel has to start later as well as end later, or a second copy that was bought for longer
-  // would pass for a renewal. But any subscription that ends later can keep the reader from missing
-  // an issue.
+  // A `turn` is an issue at which a reader's copies change. Some `ended` just before it, some are
+  // `started` with it, and that leaves them with the copies `held`. If they hold none, their next
+  // turn is their first issue back. Nothing ends just before that one, so its starts aren't also
+  // counted as renewals.
   endings = tx.all<Ending>("""
-    select last_issue, count(*) as due,
-      count(*) filter (where sequel_from <= last_issue + 1) as renewed,
-      count(*) filter (where later_from > last_issue + 1) as came_back
+    select issue.number as last_issue, sum(ended)::bigint as due,
+      sum(least(ended, started))::bigint as renewed,
+      sum(case when held = 0 then least(ended, started_next) else 0 end)::bigint as came_back
     from (
-      select ended.last_issue, min(later.first_issue) as later_from,
-        min(later.first_issue) filter (where later.first_issue > ended.first_issue) as sequel_from
-      from (
-        select reader_id, last_issue, min(first_issue) as first_issue
-        from {subscriptions} group by reader_id, last_issue) ended
-      join {access.issues(publisher.staff)} on issue.number = ended.last_issue
-      left join {subscriptions} later
-        on later.reader_id = ended.reader_id and later.last_issue > ended.last_issue
-      where issue.shipped_on is not null
-      group by ended.reader_id, ended.last_issue) ending
-    group by last_issue
-    order by last_issue
+      select at_issue, sum(ends) as ended, sum(starts) as started,
+        sum(sum(starts - ends)) over so_far as held,
+        coalesce(lead(sum(starts)) over so_far, 0) as started_next
+      from {subscriptions},
+        lateral (values (first_issue, 1, 0), (last_issue + 1, 0, 1)) edge (at_issue, starts, ends)
+      group by reader_id, at_issue
+      window so_far as (partition by reader_id order by at_issue)) turn
+    join {access.issues(publisher.staff)} on issue.number = turn.at_issue - 1
+    where ended > 0 and issue.shipped_on is not null
+    group by issue.number
+    order by issue.number
     """)
 
   overall = Counts {

@@ -20,7 +20,7 @@ fn overall() -> List<Text> {
   ["due", "renewed", "came_back", "renewed_percent"].map(field => shown.json_at(field))
 }
 
-test "a reader is due once their last issue ships, and renews if they miss none" {
+test "a subscription is due once its last issue ships, and is renewed from the very next" {
   with_server(() => {
     add_issues(1, 3)
     _ = reader_of([(1, 2), (3, 4)])
@@ -32,9 +32,9 @@ test "a reader is due once their last issue ships, and renews if they miss none"
     ship(2)
     expect overall() == ["3", "1", "1", "33.3"]
     ship(3)
-    expect overall() == ["4", "2", "1", "50.0"]
+    expect overall() == ["4", "1", "1", "25.0"]
     expect publisher().get("/reports/renewals").json_at("issues.1")
-      == `{"last_issue":3,"due":1,"renewed":1,"came_back":0,"renewed_percent":100.0}`
+      == `{"last_issue":3,"due":1,"renewed":0,"came_back":0,"renewed_percent":0.0}`
   })
 }
 
@@ -47,12 +47,12 @@ test "a second copy isn't a renewal, and nor is a void subscription" {
     }
 
     ship(1)
-    expect overall() == ["2", "0", "0", "0.0"]
+    expect overall() == ["3", "0", "0", "0.0"]
   })
 }
 
-test "a second copy that starts later isn't a renewal unless it ends later too" {
-  second_copy = each((2, 3), (2, 6), (6, 6))
+test "a second copy that starts later isn't a renewal, wherever it ends" {
+  second_copy = each((2, 3), (2, 6), (6, 6), (6, 9))
   with_server(() => {
     add_issues(1, 6)
     _ = reader_of([(1, 6), second_copy])
@@ -114,6 +114,38 @@ test "a reader with two copies who renews once has renewed one of them" {
 
 test "a library that renews one of 30 copies has lost the other 29" {
   with_server(() => expect_overall(6, copies(30, 1, 6) + [(7, 12)], ["30", "1", "0", "3.3"]))
+}
+
+test "two that follow one subscription renew it once" {
+  with_server(() => expect_overall(6, [(1, 6)] + copies(2, 7, 12), ["1", "1", "0", "100.0"]))
+}
+
+test "an overlap of one issue is a second copy" {
+  with_server(() => expect_overall(6, [(1, 3), (3, 8)], ["1", "0", "0", "0.0"]))
+}
+
+test "of staggered copies, only the one that ends just before a new one is renewed" {
+  with_server(() => {
+    runs = [(1, 5), (1, 6), (1, 7), (1, 8), (1, 9), (1, 10), (6, 12)]
+    expect_overall(10, runs, ["6", "1", "0", "16.7"])
+    expect lines()[0] == (5, 1, 1)
+  })
+}
+
+test "a renewal doesn't also count for a copy that ended earlier" {
+  with_server(() => {
+    expect_overall(10, [(1, 6), (2, 7), (8, 13)], ["2", "1", "0", "50.0"])
+    expect lines() == [(6, 1, 0), (7, 1, 1)]
+  })
+}
+
+test "only the copies that start with a reader's first issue back have come back" {
+  runs = copies(3, 1, 6) + copies(2, 9, 14) + [(10, 15)]
+  with_server(() => expect_overall(10, runs, ["3", "0", "2", "0.0"]))
+}
+
+test "no more copies come back than ended" {
+  with_server(() => expect_overall(10, [(1, 6)] + copies(2, 9, 14), ["1", "0", "1", "0.0"]))
 }
 
 type Early = Int where 1 <= it <= 6

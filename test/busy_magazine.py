@@ -180,8 +180,8 @@ def check_bulk_reader():
         list(clerks.map(lambda at: subscribe(reader, 2, at, 900_000, 90_000), starts * 300))
 
     after = timed("renewals with a bulk reader", lambda: call("GET", "/reports/renewals"))
-    assert after["due"] == before["due"] + len(starts)
-    assert after["renewed"] == before["renewed"] + len(starts) - 1
+    assert after["due"] == before["due"] + 300 * len(starts)
+    assert after["renewed"] == before["renewed"] + 300 * (len(starts) - 1)
 
     # Each takes about a tenth of a second, unless its work grows faster than the rows do.
     for report in ["owed", "owed/readers", "profit", "profit/1", "renewals", "shops"]:
