@@ -1,0 +1,96 @@
+#!/usr/bin/env python3
+"""Enters 20,000 readers through the built server. Listing what they're owed has to stay quick."""
+import http.client
+import json
+import os
+import subprocess
+import threading
+import time
+from concurrent.futures import ThreadPoolExecutor
+
+TOKEN = "the-admin-token-for-this-script"
+READERS = 20_000
+this_thread = threading.local()
+
+
+def connect():
+    this_thread.link = http.client.HTTPConnection("127.0.0.1", int(os.environ["PORT"]), timeout=60)
+    this_thread.link.connect()
+
+
+def wait_for_server():
+    for _ in range(600):
+        try:
+            return connect()
+        except OSError:
+            time.sleep(0.1)
+    raise SystemExit("the server didn't start:\n" + open("server.log").read())
+
+
+def call(method, path, body=None):
+    headers = {"authorization": f"Bearer {TOKEN}", "content-type": "application/json"}
+    this_thread.link.request(method, path, None if body is None else json.dumps(body), headers)
+    reply = this_thread.link.getresponse()
+    text = reply.read()
+    assert reply.status < 300, f"{method} {path} got {reply.status}: {text}"
+    return json.loads(text, parse_float=str)
+
+
+def sql(statement):
+    subprocess.run(["psql", "-Xq", os.environ["DATABASE_URL"], "-c", statement], check=True)
+
+
+def add_reader(number):
+    return call("POST", "/readers", {"name": f"Reader {number}"})["id"]
+
+
+def subscribe(reader):
+    paid = {"amount": 60, "currency": "USD"}
+    call("POST", "/subscriptions", {"reader_id": reader, "issues": 12, "paid": paid})
+
+
+def every_page(path):
+    """Each list takes about a second or less, unless its work grows faster than its rows do."""
+    began = time.monotonic()
+    page = call("GET", path)
+    items = page["items"]
+    while page.get("next"):
+        page = call("GET", f"{path}?after={page['next']}")
+        items += page["items"]
+        assert time.monotonic() - began < 5, f"{path} gave only {len(items)} rows in 5 s"
+    print(f"{path}: {len(items)} rows in {time.monotonic() - began:.2f} s")
+    return items
+
+
+def check_owed(readers):
+    owed = every_page("/reports/owed/readers")
+    assert [line["reader_id"] for line in owed] == readers
+    assert all((line["copies_owed"], line["unearned"]) == (12, "60.00") for line in owed)
+
+
+def main():
+    wait_for_server()
+    for number in range(1, 4):
+        call("POST", "/issues", {"title": f"No. {number}"})
+        call("POST", f"/issues/{number}/shipment", {})
+
+    with ThreadPoolExecutor(3, initializer=connect) as clerks:
+        readers = sorted(clerks.map(add_reader, range(READERS)))
+        list(clerks.map(subscribe, readers))
+
+    connect()
+    check_owed(readers)
+    sql("vacuum analyze")
+    check_owed(readers)
+    call("POST", "/issues", {"title": "No. 4"})
+    check_owed(readers)
+
+
+with open("server.log", "w") as log:
+    settings = dict(os.environ, ADMIN_TOKEN=TOKEN)
+    server = subprocess.Popen([os.environ["PROGRAM"]], env=settings, stderr=log)
+try:
+    main()
+finally:
+    server.kill()
+    server.wait()
