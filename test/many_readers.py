@@ -1,5 +1,7 @@
 #!/usr/bin/env python3
-"""Enters 20,000 readers through the built server. Listing what they're owed has to stay quick."""
+"""Enters 20,000 readers through the built server. Reading every page of any list has to stay quick,
+with or without the statistics that Postgres plans by.
+"""
 import http.client
 import json
 import os
@@ -62,14 +64,36 @@ def every_page(path):
     return items
 
 
-def check_owed(readers):
+def add_shops():
+    """Each has a bill and a payment, and there are as many costs."""
+    sql(f"""
+        insert into account (name, role) select 'Shop', 'shop' from generate_series(1, {READERS});
+        insert into delivery (shop_id, issue, copies, amount, currency, returned)
+          select id, 1, 40, 5, 'USD', 10 from account where role = 'shop';
+        insert into payment (shop_id, amount, currency, paid_on, toward, usd)
+          select id, 100, 'USD', '2026-01-01', 'USD', 100 from account where role = 'shop';
+        insert into entry (kind, issue, description, amount, currency, paid_on, usd)
+          select 'cost', 1, 'Post', 1, 'USD', '2026-01-01', 1 from generate_series(1, {READERS})
+        """)
+
+
+def check_other_lists():
+    for name in ["readers", "subscriptions", "entries", "shops", "deliveries", "payments"]:
+        assert len(every_page(f"/{name}")) == READERS
+    assert len(every_page("/reports/shops")) == READERS
+    assert len(every_page("/accounts")) == READERS + 1
+
+
+def check_owed(readers, copies=12, unearned="60.00"):
     owed = every_page("/reports/owed/readers")
     assert [line["reader_id"] for line in owed] == readers
-    assert all((line["copies_owed"], line["unearned"]) == (12, "60.00") for line in owed)
+    assert all((line["copies_owed"], line["unearned"]) == (copies, unearned) for line in owed)
 
 
 def main():
     wait_for_server()
+    for table in ["reader", "subscription", "share", "account", "delivery", "payment", "entry"]:
+        sql(f"alter table {table} set (autovacuum_enabled = false)")
     for number in range(1, 4):
         call("POST", "/issues", {"title": f"No. {number}"})
         call("POST", f"/issues/{number}/shipment", {})
@@ -78,12 +102,24 @@ def main():
         readers = sorted(clerks.map(add_reader, range(READERS)))
         list(clerks.map(subscribe, readers))
 
+    add_shops()
     connect()
+    check_other_lists()
     check_owed(readers)
     sql("vacuum analyze")
+    check_other_lists()
     check_owed(readers)
     call("POST", "/issues", {"title": "No. 4"})
     check_owed(readers)
+
+    # Once the rest have lapsed, a page has to pass over many readers to find those who renewed.
+    for reader in readers[::100]:
+        subscribe(reader)
+    call("POST", "/issues/4/shipment", {})
+    for number in range(5, 17):
+        call("POST", "/issues", {"title": f"No. {number}"})
+        call("POST", f"/issues/{number}/shipment", {})
+    check_owed(readers[::100], copies=11, unearned="55.00")
 
 
 with open("server.log", "w") as log:
