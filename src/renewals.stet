@@ -44,8 +44,9 @@ fn show(publisher: Publisher, edit tx: Tx) -> Renewals {
       select at_issue, sum(ends) as ended, sum(starts) as started,
         sum(sum(starts - ends)) over so_far as held,
         coalesce(lead(sum(starts)) over so_far, 0) as started_next
-      from {subscriptions},
-        lateral (values (first_issue, 1, 0), (last_issue + 1, 0, 1)) edge (at_issue, starts, ends)
+      from {subscriptions}, lateral (
+        values (subscription.first_issue, 1, 0), (subscription.last_issue + 1, 0, 1)
+      ) edge (at_issue, starts, ends)
       group by reader_id, at_issue
       window so_far as (partition by reader_id order by at_issue)) turn
     join {access.issues(publisher.staff)} on issue.number = turn.at_issue - 1
