@@ -13,7 +13,7 @@ import ./money { Usd }
 
 pub fn add_routes(edit router: http.Router<User>) {
   router.query("GET /reports/owed", show_totals)
-  router.read("GET /reports/owed/readers", list_readers)
+  router.query("GET /reports/owed/readers", list_readers)
 }
 
 data OwedIssue is Json { issue: Int, copies_owed: Int, unearned: Usd }
@@ -52,17 +52,43 @@ fn owed_issues(promises: [Promise]) -> List<OwedIssue> {
 }
 
 data OwedReader is Json, Row { reader_id: Int, name: Text, copies_owed: Int, unearned: Usd }
+data Waiting is Row { reader_id: Int }
 
-fn list_readers(publisher: Publisher, paging: Paging) -> Page<OwedReader> {
+// This finds the page's readers first, and then sums only their shares. Neither statement has a
+// join that Postgres could do by reading a whole table, as it would for every page.
+fn list_readers(publisher: Publisher, edit tx: Tx, paging: Paging) -> Page<OwedReader> {
   staff = publisher.staff
-  rows: sql.Rows<OwedReader> = """
-    select reader.id as reader_id, reader.name, count(*) as copies_owed, sum(share.usd) as unearned
-    from {access.readers(staff)}
-    join {access.subscriptions(staff)} on subscription.reader_id = reader.id
-    join {access.shares(staff)} on share.subscription_id = subscription.id
-    left join {access.issues(staff)} on issue.number = share.issue
-    where issue.shipped_on is null
-    group by reader.id, reader.name
+  readers = access.readers(staff)
+  subscriptions = access.subscriptions(staff).where("not is_void")
+
+  // Issues ship in order, so a copy is owed if it's of this one or a later one.
+  first_owed = row.required(
+    tx.one<Int>(
+      "select coalesce(max(number) + 1, 0) from {access.issues(staff)} where shipped_on is not null"
+    )
+  )
+  waiting: sql.Rows<Waiting> = """
+    select id as reader_id from {readers}
+    where (select max(last_issue) from {subscriptions} where reader_id = reader.id) >= {first_owed}
     """
-  db.page<OwedReader>(rows, "reader_id", paging.page())
+  page = tx.page<Waiting>(waiting, "reader_id", paging.page())
+  [first, ..] = page.items else return Page { items: [], next: none }
+  last = page.items[page.items.size - 1]
+
+  // Every share is within its subscription's issues. Saying so tells Postgres that they're few,
+  // even before it has statistics, or it would spend longer compiling this than running it.
+  items = tx.all<OwedReader>("""
+    select reader_id, (select name from {readers} where reader.id = subscription.reader_id),
+      sum(owed.copies)::bigint as copies_owed, sum(owed.usd) as unearned
+    from {subscriptions}, lateral (
+      select count(*) filter (where issue >= {first_owed}) as copies,
+        coalesce(sum(share.usd) filter (where issue >= {first_owed}), 0) as usd
+      from {access.shares(staff)}
+      where subscription_id = subscription.id
+        and issue between subscription.first_issue and subscription.last_issue) owed
+    where reader_id between {first.reader_id} and {last.reader_id} and last_issue >= {first_owed}
+    group by reader_id
+    order by reader_id
+    """)
+  Page { items, next: page.next }
 }

@@ -37,6 +37,23 @@ test "what's owed is shown by issue, even one that isn't planned yet, and by rea
   })
 }
 
+test "a page leaves out readers who are owed nothing, and adds up each other's subscriptions" {
+  with_server(() => {
+    add_issues(0, 1)
+    ids = ["Lapsed", "Nour", "Void", "None", "Karim", "Ended"].map(name => add_reader(name))
+    for at in [0, 1, 5] { _ = subscribe(ids[at], 1, dollars("10"), 0) }
+    for at in [1, 1, 2] { _ = subscribe(ids[at], 2, dollars("30"), 0) }
+    _ = subscribe(ids[4], 2, dollars("0"), 7)
+    _ = publisher().post("/subscriptions/6/void", "")
+    expect publisher().get("/reports/owed/readers").int_at("items.size") == 4
+    ship(0)
+
+    expect publisher().get("/reports/owed/readers?limit=2").body
+      == `{"items":[{"reader_id":2,"name":"Nour","copies_owed":2,"unearned":30.00},`
+        + `{"reader_id":5,"name":"Karim","copies_owed":2,"unearned":0.00}]}`
+  })
+}
+
 fn expect_balanced_books() {
   owed = publisher().get("/reports/owed")
   [received, earned, unearned] = ["received", "earned", "unearned"].map(

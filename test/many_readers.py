@@ -12,6 +12,7 @@ from concurrent.futures import ThreadPoolExecutor
 
 TOKEN = "the-admin-token-for-this-script"
 READERS = 20_000
+TABLES = ["issue", "reader", "subscription", "share", "account", "delivery", "payment", "entry"]
 this_thread = threading.local()
 
 
@@ -92,7 +93,7 @@ def check_owed(readers, copies=12, unearned="60.00"):
 
 def main():
     wait_for_server()
-    for table in ["reader", "subscription", "share", "account", "delivery", "payment", "entry"]:
+    for table in TABLES:
         sql(f"alter table {table} set (autovacuum_enabled = false)")
     for number in range(1, 4):
         call("POST", "/issues", {"title": f"No. {number}"})
@@ -106,7 +107,7 @@ def main():
     connect()
     check_other_lists()
     check_owed(readers)
-    sql("vacuum analyze")
+    sql("vacuum analyze " + ", ".join(TABLES))
     check_other_lists()
     check_owed(readers)
     call("POST", "/issues", {"title": "No. 4"})
