@@ -43,3 +43,61 @@ test "a search ignores accents, vowel marks and hamzas, and names come back as t
     expect found("%").is_empty()
   })
 }
+
+// Each row has ways to type one letter, and no two rows are the same letter.
+const spellings: List<List<Text>> = [
+  ["e", "E", "é", "È", "e\u{301}", "E\u{302}", "ệ", "ê\u{323}"],
+  ["c", "C", "ç", "Ç", "c\u{327}"],
+  ["i", "I", "ï", "İ"],
+  ["ا", "أ", "إ", "آ", "ٱ", "ا\u{654}", "ا\u{655}", "ا\u{653}", "أ\u{64e}", "ا\u{64b}"],
+  ["و", "ؤ", "و\u{654}", "و\u{64f}"],
+  ["ي", "ئ", "ي\u{654}", "ي\u{651}\u{650}", "ي\u{652}"],
+  ["ى", "ى\u{670}"],
+  ["ه"],
+  ["ة", "ة\u{64c}"],
+  ["ء"],
+  ["и", "И"],
+  ["й", "Й", "и\u{306}"],
+  ["%"],
+  ["_"],
+  ["\\"],
+]
+
+test "each way to type a letter finds every other, and no other letter" {
+  with_server(() => {
+    for name in spellings.flat_map(ways => copy ways) { _ = scene.add_reader(name) }
+    for ways in spellings {
+      for search in ways { expect found(search) == ways }
+    }
+  })
+}
+
+// These choose one of three letters, so that names often match, and a way to type it.
+type Letter = Int where 0 <= it <= 2
+type Word = List<(Letter, u8)> where 1 <= it.size <= 3
+type Words = List<Word> where it.size <= 8
+type Limit = Int where 1 <= it <= 3
+
+fn typed(word: Word) -> Text {
+  word
+    .map(((letter, way)) => {
+      ways = spellings[[0, 3, 5][letter]]
+      ways[way % ways.size]
+    })
+    .join("")
+}
+
+fn letters(word: Word) -> Text { word.map(((letter, _)) => "{letter}").join("") }
+
+test "a search's pages have just the names that hold its letters" (
+  names: Words,
+  search: Word,
+  limit: Limit,
+) {
+  set_time_limit(5m)
+  with_server(() => {
+    for name in names { _ = scene.add_reader(typed(name)) }
+    wanted = names.filter(name => letters(name).contains(letters(search)))
+    expect found(typed(search), limit) == wanted.map(name => typed(name))
+  })
+}
