@@ -70,5 +70,6 @@
 - A shop may learn from its own ids how many deliveries and payments there are.
 - A subscription has at most 240 issues, and a delivery a million copies. A payment or a delivery
   is worth at most ten million dollars. Amounts and rates have at most two decimal places.
+- A search for nothing but accents or vowel marks finds every reader, as an empty one does.
 - Replacing a reader's details without an `address` clears the address.
 - `/healthz` says that the server is up, and doesn't ask the database.

@@ -1,6 +1,10 @@
 import json
 import keys
+import server/db { Schema }
 import server/scenarios
+import server/test_db
+import ./database
+import ./main
 import ./scene { publisher, with_server }
 
 with scenarios, Keys, keys.KeyChecks = scene.fake_keys()
@@ -14,6 +18,7 @@ test "staff find a reader by name, and change their address" {
     expect moved.body == `{"id":2,"name":"Nour Haddad","address":"Hamra"}`
     expect staff.get("/readers?name=hadd").json_at("items") == "[{moved.body}]"
     expect staff.get("/readers?name=%25").int_at("items.size") == 0
+    expect staff.get("/readers?name=%00").status() == 400
     expect staff.get("/readers").int_at("items.size") == 2
     expect staff.put("/readers/99", `{"name":"Nobody"}`).status() == 404
   })
@@ -41,6 +46,21 @@ test "a search ignores accents, vowel marks and hamzas, and names come back as t
     for search in ["احمد", "إحمد"] { expect found(search) == ["أحمد"] }
     expect found("محمد") == ["مُحَمَّد"]
     expect found("%").is_empty()
+  })
+}
+
+test "a search finds readers who were already in the books, however far apart they are" {
+  inserts: List<Sql> = [
+    """
+      insert into reader (name, address)
+      select case when n in (1, 1000, 1001, 3500) then 'Élie ' || n else 'Nour' end, ''
+      from generate_series(1, 3500) n
+      """,
+  ]
+  test_db.run(main.main, database.Migrations.steps[..20], inserts: inserts, () => {
+    for limit in [1, 2, 3, 4, 100] {
+      expect found("elie", limit) == ["Élie 1", "Élie 1000", "Élie 1001", "Élie 3500"]
+    }
   })
 }
 

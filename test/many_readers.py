@@ -58,7 +58,7 @@ def every_page(path):
     page = call("GET", path)
     items = page["items"]
     while page.get("next"):
-        page = call("GET", f"{path}?after={page['next']}")
+        page = call("GET", f"{path}{'&' if '?' in path else '?'}after={page['next']}")
         items += page["items"]
         assert time.monotonic() - began < 5, f"{path} gave only {len(items)} rows in 5 s"
     print(f"{path}: {len(items)} rows in {time.monotonic() - began:.2f} s")
@@ -83,6 +83,8 @@ def check_other_lists():
         assert len(every_page(f"/{name}")) == READERS
     assert len(every_page("/reports/shops")) == READERS
     assert len(every_page("/accounts")) == READERS + 1
+    assert len(every_page("/readers?name=R%C3%89ADER")) == READERS
+    assert len(every_page(f"/readers?name=reader+{READERS - 1}")) == 1
 
 
 def check_owed(readers, copies=12, unearned="60.00"):
