@@ -1,6 +1,6 @@
 import keys
 import tasks
-import server/scenarios { kill, start, wait }
+import server/scenarios { Reply, kill, start, wait }
 import ./scene { add_issues, publisher, with_server }
 
 with scenarios, Keys, keys.KeyChecks = scene.fake_keys()
@@ -67,5 +67,65 @@ test "when two people ship an issue at once, one of them is refused" {
     people = [publisher(), scene.add_staff()]
     statuses = tasks.map_index(2, i => people[i].post("/issues/1/shipment", `{}`).status())
     expect statuses.sorted() == [200, 409]
+  })
+}
+
+fn correct(number: Int, body: Str) -> Reply { publisher().patch("/issues/{number}", body) }
+
+test "staff correct a shipping date after a shop has reported, and can then ship the next issue" {
+  with_server(() => {
+    add_issues(1, 3)
+    scene.ship(1)
+    (staff, shop) = (scene.add_staff(), scene.add_account("Antoine", "shop"))
+    delivery = scene.deliver(shop.id, 1, 40, scene.dollars("5")).int_at("id")
+    _ = scene.report(shop.client, delivery, 30, 10)
+
+    corrected = staff.patch("/issues/1", `{"shipped_on":"2026-03-01"}`)
+    expect corrected.status() == 200
+    expect corrected.body == `{"number":1,"title":"No. 1","shipped_on":"2026-03-01"}`
+    expect staff.get("/deliveries").int_at("items.0.sold") == 30
+    expect publisher().get("/reports/profit/1").json_at("newsstand") == "150.00"
+    expect staff.post("/issues/2/shipment", `{"shipped_on":"2026-06-01"}`).status() == 200
+    expect shop.client.patch("/issues/1", `{"shipped_on":"2026-02-01"}`).status() == 403
+  })
+}
+
+// Issue 1 shipped on 2026-03-01 and issue 2 on 2026-06-01, and issue 3 hasn't shipped.
+fn with_back_issues(test_scene: fn()) {
+  with_server(() => {
+    add_issues(1, 3)
+    _ = publisher().post("/issues/1/shipment", `{"shipped_on":"2026-03-01"}`)
+    _ = publisher().post("/issues/2/shipment", `{"shipped_on":"2026-06-01"}`)
+    test_scene()
+  })
+}
+
+test "a correction that's refused changes neither the title nor the date" {
+  with_back_issues(() => {
+    before = publisher().get("/issues").body
+    for (number, body, status) in [
+      (1, `{"title":"New","shipped_on":"2026-06-02"}`, 409),
+      (2, `{"shipped_on":"2026-02-28"}`, 409),
+      (2, `{"title":"New","shipped_on":"2027-03-02"}`, 400),
+      (1, `{"title":"New","shipped_on":"0000-01-01"}`, 400),
+      (2, `{"title":" ","shipped_on":"2026-05-01"}`, 400),
+      (2, `{}`, 400),
+      (2, `{"title":null,"shipped_on":null}`, 400),
+      (4, `{"shipped_on":"2026-07-01"}`, 404),
+    ] {
+      expect (body, correct(number, body).status()) == (body, status)
+    }
+
+    unshipped = correct(3, `{"title":"New","shipped_on":"2026-07-01"}`)
+    expect unshipped.status() == 409 and unshipped.text_at("code") == "not_shipped"
+    expect publisher().get("/issues").body == before
+  })
+}
+
+test "two issues may ship on one day, and a field that's null stays as it is" {
+  with_back_issues(() => {
+    expect correct(2, `{"title":null,"shipped_on":"2026-03-01"}`).text_at("title") == "No. 2"
+    expect correct(2, `{"title":"New","shipped_on":null}`).body
+      == `{"number":2,"title":"New","shipped_on":"2026-03-01"}`
   })
 }
