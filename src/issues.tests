@@ -1,3 +1,4 @@
+import json
 import keys
 import tasks
 import server/scenarios { Reply, kill, start, wait }
@@ -127,5 +128,37 @@ test "two issues may ship on one day, and a field that's null stays as it is" {
     expect correct(2, `{"title":null,"shipped_on":"2026-03-01"}`).text_at("title") == "No. 2"
     expect correct(2, `{"title":"New","shipped_on":null}`).body
       == `{"number":2,"title":"New","shipped_on":"2026-03-01"}`
+  })
+}
+
+test "of two changes at once that together would put the dates out of order, one is refused" {
+  set_time_limit(5m)
+  (second_date, method, path, body) = each(
+    ("2026-04-01", "PATCH", "/issues/1", `{"shipped_on":"2026-05-01"}`),
+    ("2026-08-01", "POST", "/issues/3/shipment", `{"shipped_on":"2026-07-01"}`),
+  )
+  with_back_issues(() => {
+    (one, other) = simulate(
+      only: [],
+      () => tasks.all(
+        () => correct(2, json.object().text("shipped_on", second_date).finish()),
+        () => publisher().call(method, path, body),
+      ),
+    )
+    expect [one.status(), other.status()].sorted() == [200, 409]
+  })
+}
+
+test "a correction that races the undoing of a shipment doesn't ship the issue again" {
+  set_time_limit(5m)
+  with_back_issues(() => {
+    _ = simulate(
+      only: [],
+      () => tasks.all(
+        () => correct(2, `{"shipped_on":"2026-07-01"}`),
+        () => publisher().delete("/issues/2/shipment"),
+      ),
+    )
+    expect publisher().get("/issues").json_at("items.1.shipped_on") == "null"
   })
 }

@@ -19,7 +19,8 @@ type Few = Int where 1 <= it <= 7
 // At any price below, these are worth under ten million dollars.
 type Sent = Int where 1 <= it <= 200
 
-// A shop's payment is on one of a few days, so that some are backdated and some tie.
+// A shop's payment or a corrected shipment is on one of a few days, so that some are backdated and
+// some tie.
 type Day = Int where 1 <= it <= 3
 
 // Chooses one of the rows that there are so far, counting back from the newest.
@@ -47,6 +48,7 @@ type Action =
   | void_payment(Pick)
   | ship
   | undo_shipment
+  | correct_date(Issue, Day?)
   | crash
 
 type Actions = List<Action> where it.size <= 20
@@ -106,6 +108,7 @@ data Books {
   reader_ids: List<Int>,
   shop_ids: List<Int>,
   shipped: Int = 0,
+  shipping_dates: List<Text> = [],
   subscriptions: List<Subscription> = [],
   entries: List<Entry> = [],
   deliveries: List<Delivery> = [],
@@ -254,6 +257,23 @@ fn Books.pay(edit self, shop: Int, paid: Cash, toward: Str?, day: Day) {
   @payments.push(Payment { id, shop, paid, toward: toward else paid.currency(), day })
 }
 
+const today: Str = "2027-03-01"
+
+// No sum in the model depends on these dates.
+fn Books.correct_date(edit self, issue: Int, day: Day?) {
+  date: Text = if day is some(number) { "2027-02-0{number}" } else { today }
+  reply = publisher().patch("/issues/{issue}", json.object().text("shipped_on", date).finish())
+  if issue > @shipped {
+    expect reply.text_at("code") == "not_shipped"
+    return
+  }
+
+  var dates = copy @shipping_dates
+  dates[issue - 1] = date
+  expect reply.status() == if dates.is_sorted() { 200 } else { 409 }
+  if dates.is_sorted() { @shipping_dates = dates }
+}
+
 fn position(pick: Pick, rows: Int) -> Int? {
   if rows == 0 { none } else { rows - 1 - pick % rows }
 }
@@ -315,6 +335,7 @@ fn Books.act(edit self, action: Action) {
     }
     :ship => if @shipped < issue_count {
       @shipped += 1
+      @shipping_dates.push(today)
       scene.ship(@shipped)
     }
     :undo_shipment => if @shipped > 0 {
@@ -322,7 +343,9 @@ fn Books.act(edit self, action: Action) {
       reply = publisher().delete("/issues/{@shipped}/shipment")
       expect reply.status() == if is_allowed { 204 } else { 409 }
       if is_allowed { @shipped -= 1 }
+      @shipping_dates.truncate(@shipped)
     }
+    :correct_date(issue, day) => @correct_date(issue, day)
     :crash => {
       kill()
       start([])
@@ -541,6 +564,7 @@ fn Books.expect_renewals(self) {
 fn Books.expect_reports(self) {
   profits = publisher().get("/reports/profit")
   for issue in 1..=issue_count { @expect_statement(profits, "items.{issue - 1}.", issue) }
+  for at, date in @shipping_dates { expect profits.text_at("items.{at}.shipped_on") == date }
   for shop in 0..@shop_ids.size { @expect_account(shop) }
   @expect_standings()
   @expect_owed()
@@ -685,6 +709,23 @@ test "the reports agree with the model after each kind of correction, and each t
     :crash,
     :ship,
     :withdraw_report(9),  // Shop 0's report on issue 1 now counts again.
+  ])
+}
+
+test "a shipping date can be put right in any way that keeps the order, and changes no sum" {
+  set_time_limit(5m)
+  play(magazine_with_debts(), [
+    :correct_date(2, 2),  // refused
+    :correct_date(1, 2),
+    :correct_date(2, 1),  // refused
+    :correct_date(2, 2),
+    :correct_date(3, 3),
+    :correct_date(2, none),  // refused
+    :correct_date(2, 3),
+    :correct_date(1, 1),
+    :correct_date(3, none),
+    :correct_date(8, none),
+    :correct_date(9, none),  // refused
   ])
 }
 
