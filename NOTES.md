@@ -30,11 +30,13 @@
 16. An expected sale is never a bill. It adds nothing to `due`, and uses up no credit.
 17. No rate below 1,000 is accepted, and whatever is already in the books at one keeps its value.
 18. One subscription never counts as the renewal or return of more than one other.
+19. Correcting a shipping date changes no sum, and issues' dates stay in order.
 
 ## Other rules
 - The books are in US dollars.
 - Issues are numbered one after another, from any first number, and ship in that order. The first
   issue's number is final.
+- An issue that hasn't shipped can be renamed. Only a date for it gets `not_shipped`.
 - Only the latest shipment can be undone, and only while no shop has a report on that issue.
 - No payment or shipment may be dated in the future. The date of a shop's payment decides which bills
   it settles. No other payment's date affects any report, or where a subscription starts.

@@ -14,7 +14,7 @@ import ./fields { IssueNumber, Name, Paging }
 pub fn add_routes(edit router: http.Router<User>) {
   router.change("POST /issues", add_issue)
   router.read("GET /issues", list_issues)
-  router.change("PATCH /issues/:number", rename)
+  router.change("PATCH /issues/:number", correct)
   router.change("POST /issues/:number/shipment", ship)
   router.change("DELETE /issues/:number/shipment", undo_shipment)
 }
@@ -52,14 +52,30 @@ fn list_issues(staff: Staff, paging: Paging) -> Page<Issue> {
   db.page<Issue>(access.issues(staff), "number", paging.page())
 }
 
-data NewTitle is Json { title: Name }
+data Correction is Json { title: Name? = none, shipped_on: Date? = none }
+  where title is not none or shipped_on is not none, "needs a title or a shipped_on"
 
-fn rename(staff: Staff, edit tx: Tx, number: Int, new: NewTitle) -> Issue {
-  error.found(
-    tx.execute_one<Issue>(
-      "update {access.issues(staff)} set title = {new.title} where number = {number} returning *"
-    )
-  )
+// The database refuses a date that would put the issues out of order.
+fn correct(staff: Staff, edit tx: Tx, number: Int, new: Correction) -> Issue {
+  day = if new.shipped_on is some(given) {
+    some(fields.day_so_far("shipped_on", given))
+  } else {
+    none
+  }
+
+  issue = find(staff, edit tx, number)
+  if day is not none and issue.shipped_on is none {
+    fail error.conflict("That issue hasn't shipped.", code: "not_shipped")
+  }
+
+  corrected = Issue {
+    number: issue.number,
+    title: new.title else issue.title,
+    shipped_on: day else issue.shipped_on,
+  }
+
+  tx.save(access.issues(staff), issue, corrected)
+  corrected
 }
 
 data Shipment is Json { shipped_on: Date? = none }

@@ -71,7 +71,7 @@ test "when two people ship an issue at once, one of them is refused" {
   })
 }
 
-fn correct(number: Int, body: Str) -> Reply { publisher().patch("/issues/{number}", body) }
+fn patch_issue(number: Int, body: Str) -> Reply { publisher().patch("/issues/{number}", body) }
 
 test "staff correct a shipping date after a shop has reported, and can then ship the next issue" {
   with_server(() => {
@@ -114,10 +114,10 @@ test "a correction that's refused changes neither the title nor the date" {
       (2, `{"title":null,"shipped_on":null}`, 400),
       (4, `{"shipped_on":"2026-07-01"}`, 404),
     ] {
-      expect (body, correct(number, body).status()) == (body, status)
+      expect (body, patch_issue(number, body).status()) == (body, status)
     }
 
-    unshipped = correct(3, `{"title":"New","shipped_on":"2026-07-01"}`)
+    unshipped = patch_issue(3, `{"title":"New","shipped_on":"2026-07-01"}`)
     expect unshipped.status() == 409 and unshipped.text_at("code") == "not_shipped"
     expect publisher().get("/issues").body == before
   })
@@ -125,8 +125,8 @@ test "a correction that's refused changes neither the title nor the date" {
 
 test "two issues may ship on one day, and a field that's null stays as it is" {
   with_back_issues(() => {
-    expect correct(2, `{"title":null,"shipped_on":"2026-03-01"}`).text_at("title") == "No. 2"
-    expect correct(2, `{"title":"New","shipped_on":null}`).body
+    expect patch_issue(2, `{"title":null,"shipped_on":"2026-03-01"}`).text_at("title") == "No. 2"
+    expect patch_issue(2, `{"title":"New","shipped_on":null}`).body
       == `{"number":2,"title":"New","shipped_on":"2026-03-01"}`
   })
 }
@@ -141,7 +141,7 @@ test "of two changes at once that together would put the dates out of order, one
     (one, other) = simulate(
       only: [],
       () => tasks.all(
-        () => correct(2, json.object().text("shipped_on", second_date).finish()),
+        () => patch_issue(2, json.object().text("shipped_on", second_date).finish()),
         () => publisher().call(method, path, body),
       ),
     )
@@ -155,7 +155,7 @@ test "a correction that races the undoing of a shipment doesn't ship the issue a
     _ = simulate(
       only: [],
       () => tasks.all(
-        () => correct(2, `{"shipped_on":"2026-07-01"}`),
+        () => patch_issue(2, `{"shipped_on":"2026-07-01"}`),
         () => publisher().delete("/issues/2/shipment"),
       ),
     )

@@ -37,6 +37,7 @@ pub fn every_write(shop_id: Int = 2) -> List<Write> {
     Write { method: "POST", path: "/entries", body: advertisement },
     Write { method: "POST", path: "/entries/1/void" },
     Write { method: "POST", path: "/issues/1/shipment", body: `{}` },
+    Write { method: "PATCH", path: "/issues/1", body: `{"shipped_on":"2027-02-01"}` },
     Write { method: "POST", path: "/deliveries", body: delivery.finish() },
     Write { method: "PUT", path: "/deliveries/1", body: terms.finish() },
     Write { method: "PUT", path: "/deliveries/1/report", body: `{"sold":3,"returned":2}` },
