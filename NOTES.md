@@ -1,11 +1,7 @@
 # Notes
 
 ## Open questions about the spec
-- May a shop with no reports of its own be shown an estimate that comes from the other shops'? The
-  ticket for `expected` asks for the profit report's estimate, but that would tell the shop how the
-  others sell, against rules 6 and 14. With one other shop, it would be that shop's own rate of sale.
-  So its statement expects half, and can differ from the profit report until it first reports. Staff
-  read the same statement, since they quote it to the shop.
+None.
 
 ## Rules that must always hold
 1. Subscription money earned plus money still unearned equals money received, to the cent.
