@@ -34,7 +34,7 @@ fn add_reader(staff: Staff, edit tx: Tx, new: Details) -> Created<Reader> {
     """)))
 }
 
-// As with any other text, since Postgres can't hold one.
+// Postgres refuses a NUL in any other text, but a search never reaches it.
 type Part = Text where not it.has('\0'), "can't have a NUL"
 
 data Search is http.Query { name: Part? = none }
