@@ -163,6 +163,32 @@ test "a late report, a backdated payment and a changed price each move money bet
   })
 }
 
+test "bills are listed by issue, even those for nothing, and the oldest that's due is named" {
+  with_shops((a, _) => {
+    scene.ship(4)
+    in_pounds = pounds("450000", "90000")
+    prices = [copy in_pounds, dollars("0"), dollars("5"), in_pounds]
+    var deliveries = List<Int>()
+    for at, price in prices {
+      deliveries.push(scene.deliver(a.id, at + 1, 10, price).int_at("id"))
+    }
+
+    for (issue, sold) in [(3, 4), (1, 6), (2, 10), (4, 0)] {
+      expect scene.report(a.client, deliveries[issue - 1], sold, 10 - sold).status() == 200
+    }
+
+    expect statement_of(a).json_at("bills")
+      == `[{"issue":1,"currency":"LBP","billed":2700000.00,"due":2700000.00},`
+        + `{"issue":2,"currency":"USD","billed":0.00,"due":0.00},`
+        + `{"issue":3,"currency":"USD","billed":20.00,"due":20.00},`
+        + `{"issue":4,"currency":"LBP","billed":0.00,"due":0.00}]`
+    expect standing_at(0) == ["0.00", "0.00", "0.00", "50.00", "1"]
+
+    _ = pay(a.id, pounds("2700000", "100000"))
+    expect standing_at(0) == ["27.00", "27.00", "0.00", "20.00", "3"]
+  })
+}
+
 test "books from before payments were recorded open with every bill unpaid" {
   earlier_steps = database.Migrations.steps[..18]
   inserts: List<Sql> = [

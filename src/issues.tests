@@ -162,3 +162,22 @@ test "a correction that races the undoing of a shipment doesn't ship the issue a
     expect publisher().get("/issues").json_at("items.1.shipped_on") == "null"
   })
 }
+
+test "shipping refuses a future date last, and a correction refuses it first but the year 0 last" {
+  with_server(() => {
+    add_issues(1, 2)
+    scene.ship(1)
+    (future, year_0) = (`{"shipped_on":"2027-03-02"}`, `{"shipped_on":"0000-01-01"}`)
+    shipments = [1, 2, 99].map(number => publisher().post("/issues/{number}/shipment", future))
+    expect shipments.map(reply => reply.status()) == [409, 400, 404]
+    expect shipments[0].text_at("code") == "already_shipped"
+
+    for number in [1, 2, 99] {
+      scene.expect_bad_field(patch_issue(number, future), "shipped_on")
+    }
+
+    corrections = [1, 2, 99].map(number => patch_issue(number, year_0))
+    expect corrections.map(reply => reply.status()) == [400, 409, 404]
+    expect corrections[1].text_at("code") == "not_shipped"
+  })
+}

@@ -627,6 +627,18 @@ fn older_magazine() -> List<Action> {
   steps
 }
 
+test "the reports are empty before anything is entered" {
+  with_server(() => {
+    for report in ["profit", "shops", "owed/readers"] {
+      expect publisher().get("/reports/{report}").body == `{"items":[]}`
+    }
+
+    expect publisher().get("/reports/renewals").body
+      == `{"due":0,"renewed":0,"came_back":0,"renewed_percent":null,"issues":[]}`
+    expect publisher().get("/reports/profit/1").status() == 404
+  })
+}
+
 test "a young magazine's reports agree with a plain model after each step" (actions: Actions) {
   set_time_limit(5m)
   play(young_magazine, actions)

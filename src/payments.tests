@@ -40,6 +40,16 @@ test "a payment that's refused isn't saved" {
   })
 }
 
+test "a payment is refused for its value, then its date, then its currency, and then its shop" {
+  with_server(() => {
+    tomorrow: Str = "2027-03-02"
+    scene.expect_bad_field(pay(99, dollars("10000000.01"), "LBP", tomorrow), "paid")
+    scene.expect_bad_field(pay(99, dollars("10"), "LBP", tomorrow), "paid_on")
+    scene.expect_bad_field(pay(99, dollars("10"), "LBP"), "toward")
+    expect pay(99, dollars("10")).status() == 404
+  })
+}
+
 test "a payment that's sent twice is listed once, and stays listed when it's voided" {
   with_server(() => {
     shop = add_account("Antoine", "shop").id

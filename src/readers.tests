@@ -49,6 +49,22 @@ test "a search ignores accents, vowel marks and hamzas, and names come back as t
   })
 }
 
+test "a search for only marks finds everyone, ø isn't o, and details are replaced whole" {
+  with_server(() => {
+    for name in ["Søren", "Élie"] {
+      details = json.object().text("name", name).text("address", "Hamra").finish()
+      expect publisher().post("/readers", details).status() == 201
+    }
+
+    for search in ["", "\u{301}", "\u{64e}"] { expect found(search) == ["Søren", "Élie"] }
+    expect found("SØREN") == ["Søren"] and found("soren").is_empty()
+
+    expect scene.add_staff().put("/readers/2", `{"name":"Élie Khoury"}`).status() == 200
+    expect publisher().get("/readers?name=khoury").json_at("items")
+      == `[{"id":2,"name":"Élie Khoury","address":""}]`
+  })
+}
+
 test "a search finds readers who were already in the books, however far apart they are" {
   inserts: List<Sql> = [
     """

@@ -78,6 +78,10 @@ pub fn expect_first_issue_needed(reply: Reply, lacked: Int) {
   expect reply.text_at("error").contains("issue {lacked} ")
 }
 
+pub fn expect_bad_field(reply: Reply, field: Str) {
+  expect reply.status() == 400 and reply.text_at("field") == field
+}
+
 pub fn enter(kind: Str, issue: Int, paid: Str) -> Reply {
   entry = json.object().text("kind", kind).int("issue", issue).text("description", "An entry")
   publisher().post("/entries", entry.raw("paid", paid).finish())

@@ -64,9 +64,10 @@ fn reader_of(name: Str, runs: [(Int, Int)]) -> Int {
   reader
 }
 
-fn subscribe_paid_on(reader: Int, issues: Int, day: Str) -> Reply {
+fn subscribe_paid_on(reader: Int, issues: Int, day: Str, first_issue: Int? = none) -> Reply {
   body = json.object().int("reader_id", reader).int("issues", issues).raw("paid", dollars("20"))
-  publisher().post("/subscriptions", body.text("paid_on", day).finish())
+  publisher()
+    .post("/subscriptions", body.text("paid_on", day).put("first_issue", first_issue).finish())
 }
 
 test "a missed issue is no reason to refuse once it has shipped" {
@@ -93,6 +94,45 @@ test "a gap is the reader's own, may be in issues that haven't been added, and i
     expect tomorrow.status() == 400 and tomorrow.text_at("field") == "paid_on"
     expect subscribe_paid_on(rima, 2, "0000-01-01").status() == 400
     expect subscribe(rima, 2, dollars("10000000.01")).status() == 400
+  })
+}
+
+test "the year 0 is refused after the reader and the books are checked, and before a gap" {
+  with_server(() => {
+    (nour, year_0) = (add_reader("Nour"), "0000-01-01")
+    expect subscribe_paid_on(nour, 2, year_0).text_at("code") == "no_issues"
+    add_issues(1, 1)
+    ship(1)
+    expect subscribe_paid_on(nour, 2, year_0, 0).text_at("code") == "before_books"
+    expect subscribe(nour, 3, dollars("30"), 4).int_at("id") == 1
+
+    scene.expect_first_issue_needed(subscribe(nour, 2, dollars("10")), 2)
+    for refusal in [
+      subscribe_paid_on(nour, 2, year_0),
+      subscribe_paid_on(nour, 2, "0000-12-31", 2),
+    ] {
+      expect refusal.status() == 400 and refusal.body == `{"error":"a value is invalid"}`
+    }
+
+    expect subscribe_paid_on(99, 2, year_0).status() == 404
+
+    // None of those used up an id.
+    expect subscribe_paid_on(nour, 2, "0001-01-01", 2).int_at("id") == 2
+  })
+}
+
+test "undoing a shipment moves no subscription, and so can leave a gap" {
+  with_server(() => {
+    add_issues(1, 1)
+    ship(1)
+    nour = add_reader("Nour")
+    expect issues_of(subscribe(nour, 3, dollars("30"))) == (2, 4)
+    expect publisher().delete("/issues/1/shipment").status() == 204
+
+    expect figures(publisher().get("/subscriptions/1"), ["first_issue", "last_issue"]) == ["2", "4"]
+    expect publisher().get("/reports/owed/readers").json_at("items")
+      == `[{"reader_id":1,"name":"Nour","copies_owed":3,"unearned":30.00}]`
+    scene.expect_first_issue_needed(subscribe(nour, 3, dollars("30")), 1)
   })
 }
 
