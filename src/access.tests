@@ -26,8 +26,7 @@ fn set_up_shop(name: Str) -> Customer {
   shop = scene.add_account(name, "shop")
   first = scene.deliver(shop.id, 1, 4, dollars("5")).int_at("id")
   _ = scene.deliver(shop.id, 2, 4, in_pounds)
-  _ = publisher()
-    .put("/deliveries/{first}", json.object().int("copies", 4).raw("price", in_pounds).finish())
+  _ = scene.change_delivery(first, 4, in_pounds)
   _ = scene.enter("advertisement", 1, in_pounds)
   _ = scene.subscribe(1, 2, in_pounds)
   _ = scene.report(shop.client, first, 3, 1)
@@ -123,14 +122,13 @@ test "nothing that a shop is sent depends on another shop's trade, or on the mag
     theirs = scene.deliver(rival.id, 1, 40, dollars("5")).int_at("id")
     own = scene.deliver(outsider.id, 1, 10, dollars("5")).int_at("id")
     for shop in [outsider.id, rival.id] { _ = scene.pay(shop, dollars("20")) }
-    cheaper = json.object().int("copies", 40).raw("price", dollars("3")).finish()
 
     _ = worlds.secretly(
       owner: publisher(),
       outsiders: [copy outsider.client, scenarios.anonymous()],
       () => match secret {
         :delivery => scene.deliver(rival.id, 2, 40, dollars("5"))
-        :price => publisher().put("/deliveries/{theirs}", cheaper)
+        :price => scene.change_delivery(theirs, 40, dollars("3"))
         :report => scene.report(rival.client, theirs, 30, 10)
         :payment => scene.pay(rival.id, dollars("70"))
         :void => publisher().post("/payments/2/void", "")

@@ -1,5 +1,4 @@
 // Shops' accounts, as the ticket that added them describes. Deliveries and payments are shop A's.
-import json
 import keys
 import tasks
 import server/db { Schema }
@@ -7,7 +6,9 @@ import server/scenarios { Reply }
 import server/test_db
 import ./database
 import ./main
-import ./scene { Person, add_account, dollars, pay, pounds, publisher, with_server }
+import ./scene {
+  Person, add_account, dollars, fields_of, pay, pounds, profit_fields, publisher, with_server,
+}
 
 with scenarios, Keys, keys.KeyChecks = scene.fake_keys()
 
@@ -28,34 +29,21 @@ fn sell(shop: Person, issue: Int, copies: Int, price: Str) {
 
 fn statement_of(shop: Person) -> Reply { publisher().get("/shops/{shop.id}/statement") }
 
-fn fields_of(reply: Reply, paths: [Str]) -> List<Text> { paths.map(path => reply.json_at(path)) }
-
-fn profit_of(issue: Int, paths: [Str]) -> List<Text> {
-  fields_of(publisher().get("/reports/profit/{issue}"), paths)
-}
-
 // What the issue has collected, has unpaid, and earns from shops in all.
 fn takings(issue: Int) -> List<Text> {
-  expect profit_of(issue, ["shops.0.collected", "shops.0.unpaid", "shops.0.usd"])
-    == profit_of(issue, ["collected", "unpaid", "newsstand"])
-  profit_of(issue, ["collected", "unpaid", "newsstand"])
+  expect profit_fields(issue, ["shops.0.collected", "shops.0.unpaid", "shops.0.usd"])
+    == profit_fields(issue, ["collected", "unpaid", "newsstand"])
+  profit_fields(issue, ["collected", "unpaid", "newsstand"])
 }
 
 fn collected(issues: [Int]) -> List<Text> {
-  issues.flat_map(issue => profit_of(issue, ["collected"]))
+  issues.flat_map(issue => profit_fields(issue, ["collected"]))
 }
 
 // A is the first shop in the report, and B the second.
 fn standing_at(at: Int) -> List<Text> {
-  shown = publisher().get("/reports/shops")
-  ["received", "collected", "credit", "unpaid", "oldest_due_issue"].map(
-    field => shown.json_at("items.{at}.{field}")
-  )
-}
-
-fn change_price(delivery: Int, copies: Int, price: Str) {
-  terms = json.object().int("copies", copies).raw("price", price).finish()
-  expect publisher().put("/deliveries/{delivery}", terms).status() == 200
+  fields = ["received", "collected", "credit", "unpaid", "oldest_due_issue"]
+  fields_of(publisher().get("/reports/shops"), fields, prefix: "items.{at}.")
 }
 
 test "a bill in pounds is paid in parts, as the rate moves" {
@@ -75,9 +63,9 @@ test "a bill in pounds is paid in parts, as the rate moves" {
     _ = pay(a.id, pounds("7500000", "120000"))
     expect statement_of(a).json_at("due.LBP") == "0.00"
     totals = ["collected", "newsstand", "profit"]
-    expect profit_of(1, totals) == ["122.50", "122.50", "122.50"]
-    change_price(delivery, 40, pounds("450000", "50000"))
-    expect profit_of(1, totals) == ["122.50", "122.50", "122.50"]
+    expect profit_fields(1, totals) == ["122.50", "122.50", "122.50"]
+    expect scene.change_delivery(delivery, 40, pounds("450000", "50000")).status() == 200
+    expect profit_fields(1, totals) == ["122.50", "122.50", "122.50"]
 
     _ = publisher().post("/payments/{first}/void", "")
     expect statement_of(a).json_at("due.LBP") == "6000000.00"
@@ -108,17 +96,17 @@ test "money that's paid ahead is credit until the shop reports, and again if tha
     _ = pay(a.id, dollars("200"))
     (before, issue_before) = (statement_of(a), publisher().get("/reports/profit/1"))
     expect fields_of(issue_before, ["newsstand", "estimated"]) == ["100.00", "100.00"]
-    expect profit_of(4, ["revenue"]) == ["0.00"]
+    expect profit_fields(4, ["revenue"]) == ["0.00"]
     expect fields_of(before, ["bills", "credit.USD"]) == ["[]", "200.00"]
 
     _ = scene.report(a.client, delivery, 30, 10)
     expect statement_of(a).json_at("credit.USD") == "50.00"
-    expect collected([1]) == ["150.00"] and profit_of(4, ["revenue"]) == ["0.00"]
+    expect collected([1]) == ["150.00"] and profit_fields(4, ["revenue"]) == ["0.00"]
 
     expect publisher().delete("/deliveries/{delivery}/report").status() == 204
     expect statement_of(a).body == before.body
     expect publisher().get("/reports/profit/1").body == issue_before.body
-    expect profit_of(4, ["revenue"]) == ["0.00"]
+    expect profit_fields(4, ["revenue"]) == ["0.00"]
   })
 }
 
@@ -156,7 +144,7 @@ test "a late report, a backdated payment and a changed price each move money bet
     _ = pay(a.id, pounds("4500000", "75000"), paid_on: "2026-02-01")
     expect collected([1, 2]) == ["60.00", "90.00"]
 
-    change_price(first, 20, dollars("5"))
+    expect scene.change_delivery(first, 20, dollars("5")).status() == 200
     expect takings(1) == ["0.00", "50.00", "50.00"] and collected([2]) == ["105.00"]
     expect statement_of(a).json_at("credit.LBP") == "4500000.00"
     expect standing_at(0) == ["150.00", "105.00", "45.00", "50.00", "1"]

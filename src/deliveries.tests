@@ -13,16 +13,12 @@ fn shop_with_copies() -> (Person, Int) {
   (copy shop, scene.deliver(shop.id, 1, 40, dollars("5")).int_at("id"))
 }
 
-fn terms(copies: Int, price: Str) -> Text {
-  json.object().int("copies", copies).raw("price", price).finish()
-}
-
 test "a shop has one delivery of an issue, which staff can change or remove" {
   with_server(() => {
     (shop, id) = shop_with_copies()
     expect scene.deliver(shop.id, 1, 10, dollars("5")).text_at("code") == "already_delivered"
-    expect publisher().put("/deliveries/{id}", terms(50, dollars("5"))).int_at("copies") == 50
-    expect shop.client.put("/deliveries/{id}", terms(50, dollars("1"))).status() == 403
+    expect scene.change_delivery(id, 50, dollars("5")).int_at("copies") == 50
+    expect shop.client.put("/deliveries/{id}", scene.terms_json(50, dollars("1"))).status() == 403
     expect publisher().delete("/deliveries/{id}").status() == 204
     expect shop.client.get("/deliveries").int_at("items.size") == 0
   })
@@ -36,7 +32,7 @@ test "a delivery needs a shop, an issue, some copies and a value that fits" {
     expect scene.deliver(shop.id, 3, 10, dollars("5")).status() == 404
     expect scene.deliver(shop.id, 2, 0, dollars("5")).status() == 400
     expect scene.deliver(shop.id, 2, 1_000_000, dollars("10.01")).status() == 400
-    expect publisher().put("/deliveries/{id}", terms(1_000_000, dollars("10.01"))).status() == 400
+    expect scene.change_delivery(id, 1_000_000, dollars("10.01")).status() == 400
   })
 }
 
@@ -61,11 +57,11 @@ test "a report stands until staff withdraw it, but the rate can still be entered
     expect scene.report(shop.client, id, 30, 10).status() == 200
     expect scene.report(shop.client, id, 30, 10).status() == 200
     expect scene.report(shop.client, id, 10, 30).text_at("code") == "already_reported"
-    expect publisher().put("/deliveries/{id}", terms(50, dollars("5"))).status() == 409
+    expect scene.change_delivery(id, 50, dollars("5")).status() == 409
     expect publisher().delete("/deliveries/{id}").status() == 409
 
     price = pounds("450000.00", "95000.00")
-    expect publisher().put("/deliveries/{id}", terms(40, price)).status() == 200
+    expect scene.change_delivery(id, 40, price).status() == 200
     expect shop.client.get("/deliveries").json_at("items.0.price") == price
 
     staff = scene.add_staff()

@@ -1,9 +1,8 @@
 // Expected sales, as the ticket that added them describes. Deliveries and payments are shop A's.
-import json
 import keys
 import tasks
 import server/scenarios { Reply }
-import ./scene { Person, add_account, dollars, pay, pounds, publisher, with_server }
+import ./scene { Person, add_account, dollars, fields_of, pay, pounds, publisher, with_server }
 
 with scenarios, Keys, keys.KeyChecks = scene.fake_keys()
 
@@ -26,11 +25,6 @@ fn report(shop: Person, delivery: Int, sold: Int, returned: Int) {
 }
 
 fn own_statement(shop: Person) -> Reply { shop.client.get("/shops/{shop.id}/statement") }
-
-fn figures(shop: Person, paths: [Str]) -> List<Text> {
-  shown = own_statement(shop)
-  paths.map(path => shown.json_at(path))
-}
 
 // The issue, copies sold and amount of each expected line.
 fn lines(shop: Person) -> List<(Int, Int, Text)> {
@@ -58,12 +52,13 @@ test "a delivery is expected to sell just while its issue has shipped" {
     before = own_statement(a)
     expect before.json_at("expected")
       == `[{"issue":2,"copies":20,"sold":15,"currency":"USD","amount":75.00}]`
-    expect figures(a, ["due.USD", "likely_due"]) == ["150.00", `{"USD":225.00,"LBP":0.00}`]
+    expect fields_of(own_statement(a), ["due.USD", "likely_due"])
+      == ["150.00", `{"USD":225.00,"LBP":0.00}`]
     expect scene.add_staff().get("/shops/{a.id}/statement").body == before.body
 
     scene.ship(9)
     expect lines(a) == [(2, 15, "75.00"), (9, 15, "75.00")]
-    expect figures(a, ["likely_due.USD"]) == ["300.00"]
+    expect fields_of(own_statement(a), ["likely_due.USD"]) == ["300.00"]
 
     expect publisher().delete("/issues/9/shipment").status() == 204
     expect own_statement(a).body == before.body
@@ -74,16 +69,17 @@ test "a report turns its line into a bill and moves the others, until it's withd
   with_shops((a, _) => {
     second = stock_shelves(a)
     report(a, second, 8, 12)
-    expect figures(a, ["expected", "bills.1.issue", "bills.1.billed"]) == ["[]", "2", "40.00"]
-    expect figures(a, ["due.USD", "likely_due.USD"]) == ["190.00", "190.00"]
+    expect fields_of(own_statement(a), ["expected", "bills.1.issue", "bills.1.billed"])
+      == ["[]", "2", "40.00"]
+    expect fields_of(own_statement(a), ["due.USD", "likely_due.USD"]) == ["190.00", "190.00"]
 
     scene.ship(9)
     expect lines(a) == [(9, 13, "65.00")]
-    expect figures(a, ["likely_due.USD"]) == ["255.00"]
+    expect fields_of(own_statement(a), ["likely_due.USD"]) == ["255.00"]
 
     expect scene.add_staff().delete("/deliveries/{second}/report").status() == 204
     expect lines(a) == [(2, 15, "75.00"), (9, 15, "75.00")]
-    expect figures(a, ["likely_due.USD"]) == ["300.00"]
+    expect fields_of(own_statement(a), ["likely_due.USD"]) == ["300.00"]
   })
 }
 
@@ -92,22 +88,17 @@ test "an expected sale adds nothing to what's due, and uses up no credit" {
     _ = stock_shelves(a)
     totals = ["due.USD", "credit.USD", "likely_due.USD"]
     first = pay(a.id, dollars("200")).int_at("id")
-    expect figures(a, totals) == ["0.00", "50.00", "25.00"]
+    expect fields_of(own_statement(a), totals) == ["0.00", "50.00", "25.00"]
     expect lines(a) == [(2, 15, "75.00")]
 
     _ = pay(a.id, dollars("100"))
-    expect figures(a, totals) == ["0.00", "150.00", "0.00"]
+    expect fields_of(own_statement(a), totals) == ["0.00", "150.00", "0.00"]
     shops = publisher().get("/reports/shops")
     for field in ["collected", "credit"] { expect shops.json_at("items.0.{field}") == "150.00" }
 
     expect scene.add_staff().post("/payments/{first}/void", "").status() == 204
-    expect figures(a, totals) == ["50.00", "0.00", "125.00"]
+    expect fields_of(own_statement(a), totals) == ["50.00", "0.00", "125.00"]
   })
-}
-
-fn change_terms(delivery: Int, copies: Int, price: Str) {
-  terms = json.object().int("copies", copies).raw("price", price).finish()
-  expect publisher().put("/deliveries/{delivery}", terms).status() == 200
 }
 
 test "a line in pounds stays in pounds, whatever the rate or the credit in dollars" {
@@ -120,9 +111,9 @@ test "a line in pounds stays in pounds, whatever the rate or the credit in dolla
     expect before.json_at("credit.USD") == "50.00"
     expect before.json_at("likely_due") == `{"USD":0.00,"LBP":3150000.00}`
 
-    change_terms(second, 10, pounds("450000", "100000"))
+    expect scene.change_delivery(second, 10, pounds("450000", "100000")).status() == 200
     expect own_statement(a).body == before.body
-    change_terms(second, 20, pounds("450000", "100000"))
+    expect scene.change_delivery(second, 20, pounds("450000", "100000")).status() == 200
     expect lines(a) == [(2, 15, "6750000.00")]
   })
 }
@@ -138,7 +129,7 @@ test "lines are in order of issue, even at 0, and go by the same six reports as 
     for issue in 2..=7 { report(a, ids[issue], 8, 2) }
     expect lines(a) == [(8, 8, "40.00")]
     expect publisher().get("/reports/profit/8").int_at("shops.0.sold") == 8
-    expect figures(a, ["due.USD", "likely_due.USD"]) == ["240.00", "280.00"]
+    expect fields_of(own_statement(a), ["due.USD", "likely_due.USD"]) == ["240.00", "280.00"]
   })
 }
 
@@ -146,8 +137,10 @@ test "the only delivery in the books is expected to sell half, on its own shop's
   with_shops((a, b) => {
     _ = send(a, 1, 5)
     expect lines(a) == [(1, 2, "10.00")]
-    expect figures(a, ["bills", "due.USD", "likely_due.USD"]) == ["[]", "0.00", "10.00"]
-    expect figures(b, ["expected", "likely_due"]) == ["[]", `{"USD":0.00,"LBP":0.00}`]
+    expect fields_of(own_statement(a), ["bills", "due.USD", "likely_due.USD"])
+      == ["[]", "0.00", "10.00"]
+    expect fields_of(own_statement(b), ["expected", "likely_due"])
+      == ["[]", `{"USD":0.00,"LBP":0.00}`]
   })
 }
 
@@ -175,7 +168,8 @@ test "what's likely due can be more pounds than fit in 64 bits" {
     }
 
     _ = pay(a.id, pounds("0.95", "1000"))
-    expect figures(a, ["likely_due"]) == [`{"USD":5.00,"LBP":99999999999999999.05}`]
+    expect fields_of(own_statement(a), ["likely_due"])
+      == [`{"USD":5.00,"LBP":99999999999999999.05}`]
   })
 }
 

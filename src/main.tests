@@ -305,8 +305,7 @@ fn Books.act(edit self, action: Action) {
       edit delivery = @deliveries[at]
       copies = new_copies else delivery.copies
       is_allowed = delivery.returned is none or copies == delivery.copies
-      terms = json.object().int("copies", copies).raw("price", price.json()).finish()
-      reply = publisher().put("/deliveries/{delivery.id}", terms)
+      reply = scene.change_delivery(delivery.id, copies, price.json())
       expect reply.status() == if is_allowed { 200 } else { 409 }
       if is_allowed { delivery = Delivery { ..delivery, copies, price } }
     }

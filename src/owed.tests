@@ -24,7 +24,7 @@ test "what's owed is shown by issue, even one that isn't planned yet, and by rea
     ship(1)
 
     owed = publisher().get("/reports/owed")
-    expect ["received", "earned", "unearned", "copies_owed"].map(field => owed.json_at(field))
+    expect scene.fields_of(owed, ["received", "earned", "unearned", "copies_owed"])
       == ["137.00", "57.83", "79.17", "3"]
     expect owed.json_at("issues")
       == `[{"issue":2,"copies_owed":2,"unearned":45.83},{"issue":3,"copies_owed":1,"unearned":33.34}]`

@@ -16,7 +16,7 @@ test "a payment is valued at its own rate, and is for today and its own currency
 
     expect pay(shop, dollars("10")).text_at("toward") == "USD"
     given = pay(shop, pounds("4475000", "89500"), toward: "USD", paid_on: "2026-12-24")
-    expect ["toward", "paid_on", "usd"].map(field => given.json_at(field))
+    expect scene.fields_of(given, ["toward", "paid_on", "usd"])
       == [`"USD"`, `"2026-12-24"`, "50.00"]
   })
 }

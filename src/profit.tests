@@ -1,15 +1,11 @@
 import keys
 import server/scenarios
 import ./scene {
-  add_account, add_issues, deliver, dollars, enter, pounds, publisher, ship, with_server,
+  add_account, add_issues, deliver, dollars, enter, pounds, profit_fields, publisher, ship,
+  with_server,
 }
 
 with scenarios, Keys, keys.KeyChecks = scene.fake_keys()
-
-fn figures(number: Int, paths: [Str]) -> List<Text> {
-  shown = publisher().get("/reports/profit/{number}")
-  paths.map(path => shown.json_at(path))
-}
 
 test "an issue earns nothing until it ships, and then all that belongs to it" {
   with_server(() => {
@@ -20,13 +16,13 @@ test "an issue earns nothing until it ships, and then all that belongs to it" {
     _ = publisher().post("/entries/{enter("cost", 1, dollars("9999")).int_at("id")}/void", "")
     _ = deliver(add_account("Antoine", "shop").id, 1, 40, dollars("5"))
     totals = ["revenue", "costs", "profit", "unearned"]
-    expect figures(1, totals) == ["0.00", "400.00", "-400.00", "533.33"]
+    expect profit_fields(1, totals) == ["0.00", "400.00", "-400.00", "533.33"]
 
     ship(1)
-    expect figures(1, ["subscriptions", "advertising", "newsstand"])
+    expect profit_fields(1, ["subscriptions", "advertising", "newsstand"])
       == ["33.33", "500.00", "100.00"]
-    expect figures(1, totals) == ["633.33", "400.00", "233.33", "0.00"]
-    expect figures(2, totals) == ["0.00", "0.00", "0.00", "33.33"]
+    expect profit_fields(1, totals) == ["633.33", "400.00", "233.33", "0.00"]
+    expect profit_fields(2, totals) == ["0.00", "0.00", "0.00", "33.33"]
 
     first = publisher().get("/reports/profit?limit=1")
     expect first.json_at("items.0.profit") == "233.33"
@@ -49,13 +45,15 @@ test "a shop's estimate is replaced by its report" {
       "shops.0.returned", "shops.0.basis", "shops.1.returned", "shops.1.basis", "newsstand",
       "estimated",
     ]
-    expect figures(2, paths) == ["40", `"no_history"`, "10", `"no_history"`, "250.00", "250.00"]
+    expect profit_fields(2, paths)
+      == ["40", `"no_history"`, "10", `"no_history"`, "250.00", "250.00"]
 
     _ = scene.report(known.client, first, 30, 10)
-    expect figures(2, paths) == ["20", `"shop_history"`, "5", `"other_shops"`, "375.00", "375.00"]
+    expect profit_fields(2, paths)
+      == ["20", `"shop_history"`, "5", `"other_shops"`, "375.00", "375.00"]
 
     _ = scene.report(known.client, second, 78, 2)
-    expect figures(2, paths) == ["2", `"reported"`, "2", `"other_shops"`, "480.00", "90.00"]
+    expect profit_fields(2, paths) == ["2", `"reported"`, "2", `"other_shops"`, "480.00", "90.00"]
   })
 }
 
@@ -70,7 +68,7 @@ test "an estimate goes by the shop's latest six reports" {
     }
 
     _ = deliver(shop.id, 8, 100, dollars("5"))
-    expect figures(8, ["shops.0.returned"]) == ["20"]
+    expect profit_fields(8, ["shops.0.returned"]) == ["20"]
   })
 }
 
@@ -93,11 +91,11 @@ test "the six reports that count are those on the latest issues, in whatever ord
 
     for each_shop in [shop.id, new.id] { _ = deliver(each_shop, 9, 6000, dollars("5")) }
     estimates = ["shops.0.returned", "shops.1.returned"]
-    expect figures(9, estimates) == ["504", "504"]  // issues 3 to 8
+    expect profit_fields(9, estimates) == ["504", "504"]  // issues 3 to 8
 
     // An issue with no report leaves room for an earlier one.
     expect publisher().delete("/deliveries/{ids[7]}/report").status() == 204
-    expect figures(9, estimates) == ["380", "380"]  // issues 2 to 6, and 8
+    expect profit_fields(9, estimates) == ["380", "380"]  // issues 2 to 6, and 8
   })
 }
 
@@ -113,7 +111,7 @@ test "each shop has six reports of its own, and a new shop goes by all of those 
     }
 
     for shop in shops { _ = deliver(shop, 8, 100, dollars("5")) }
-    expect figures(8, ["shops.0.returned", "shops.1.returned", "shops.2.returned"])
+    expect profit_fields(8, ["shops.0.returned", "shops.1.returned", "shops.2.returned"])
       == ["75", "10", "36"]
   })
 }

@@ -1,5 +1,4 @@
 // No request can give a rate below 1,000, but the books may have one from before that was refused.
-import json
 import keys
 import sql
 import server/db { Schema }
@@ -12,11 +11,6 @@ import ./writes { stored_rows }
 
 with scenarios, Keys, keys.KeyChecks = scene.fake_keys()
 
-fn change_terms(delivery_id: Int, copies: Int, price: Str) -> Reply {
-  terms = json.object().int("copies", copies).raw("price", price).finish()
-  publisher().put("/deliveries/{delivery_id}", terms)
-}
-
 // Sends this money to each route that takes any. Returns each reply, and the field that held it.
 fn send_everywhere(money: Str) -> List<(Reply, Text)> {
   [
@@ -25,7 +19,7 @@ fn send_everywhere(money: Str) -> List<(Reply, Text)> {
     (scene.subscribe(1, 3, money), "paid"),
     (scene.pay(2, money), "paid"),
     (scene.deliver(2, 2, 10, money), "price"),
-    (change_terms(1, 10, money), "price"),
+    (scene.change_delivery(1, 10, money), "price"),
   ]
 }
 
@@ -37,7 +31,7 @@ test "every route refuses a rate below 1,000, names it and saves nothing, but ta
     before = stored_rows()
     for rate in ["999.99", "89.500", "1", "0.5", "0", "-89500"] {
       for (reply, field) in send_everywhere(pounds("450000", rate)) {
-        expect reply.status() == 400 and reply.text_at("field") == "{field}.rate"
+        scene.expect_bad_field(reply, "{field}.rate")
       }
     }
 
@@ -106,8 +100,8 @@ test "what's in the books at a lower rate can be reported on, repriced and voide
   with_mistyped_books(() => {
     expect scene.report(scene.with_new_token("A", 2), 1, 10, 0).status() == 200
     expect shown("/reports/profit/1", "unpaid") == "50279.33"
-    expect change_terms(1, 10, pounds("450000", "89.5")).status() == 400
-    expect change_terms(1, 10, pounds("450000", "90000")).status() == 200
+    expect scene.change_delivery(1, 10, pounds("450000", "89.5")).status() == 400
+    expect scene.change_delivery(1, 10, pounds("450000", "90000")).status() == 200
     expect shown("/reports/profit/1", "unpaid") == "50.00"
 
     for list in ["entries", "subscriptions", "payments"] {

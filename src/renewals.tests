@@ -17,7 +17,7 @@ fn reader_of(runs: [(Int, Int)]) -> Int {
 
 fn overall() -> List<Text> {
   shown = publisher().get("/reports/renewals")
-  ["due", "renewed", "came_back", "renewed_percent"].map(field => shown.json_at(field))
+  scene.fields_of(shown, ["due", "renewed", "came_back", "renewed_percent"])
 }
 
 test "a subscription is due once its last issue ships, and is renewed from the very next" {

@@ -92,6 +92,14 @@ pub fn deliver(shop_id: Int, issue: Int, copies: Int, price: Str) -> Reply {
   publisher().post("/deliveries", delivery.raw("price", price).finish())
 }
 
+pub fn terms_json(copies: Int, price: Str) -> Text {
+  json.object().int("copies", copies).raw("price", price).finish()
+}
+
+pub fn change_delivery(id: Int, copies: Int, price: Str) -> Reply {
+  publisher().put("/deliveries/{id}", terms_json(copies, price))
+}
+
 pub fn report(by: TestClient, delivery_id: Int, sold: Int, returned: Int) -> Reply {
   body = json.object().int("sold", sold).int("returned", returned).finish()
   by.put("/deliveries/{delivery_id}/report", body)
@@ -106,6 +114,15 @@ pub fn payment_json(shop_id: Int, paid: Str, toward: Str? = none, paid_on: Str? 
 
 pub fn pay(shop_id: Int, paid: Str, toward: Str? = none, paid_on: Str? = none) -> Reply {
   publisher().post("/payments", payment_json(shop_id, paid, toward, paid_on))
+}
+
+// Returns the JSON at each of these paths.
+pub fn fields_of(reply: Reply, paths: [Str], prefix: Str = "") -> List<Text> {
+  paths.map(path => reply.json_at("{prefix}{path}"))
+}
+
+pub fn profit_fields(issue: Int, paths: [Str]) -> List<Text> {
+  fields_of(publisher().get("/reports/profit/{issue}"), paths)
 }
 
 // The issue of each of a statement's bills and expected lines, in order.

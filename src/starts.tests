@@ -3,12 +3,12 @@ import json
 import keys
 import tasks
 import server/scenarios { Reply }
-import ./scene { add_issues, add_reader, dollars, publisher, ship, subscribe, with_server }
+import ./scene {
+  add_issues, add_reader, dollars, fields_of, publisher, ship, subscribe, with_server,
+}
 import ./writes { Write, stored_rows }
 
 with scenarios, Keys, keys.KeyChecks = scene.fake_keys()
-
-fn figures(reply: Reply, fields: [Str]) -> List<Text> { fields.map(field => reply.json_at(field)) }
 
 fn issues_of(added: Reply) -> (Int, Int) {
   expect added.status() == 201
@@ -16,7 +16,7 @@ fn issues_of(added: Reply) -> (Int, Int) {
 }
 
 fn owed() -> List<Text> {
-  figures(publisher().get("/reports/owed"), ["received", "copies_owed"])
+  fields_of(publisher().get("/reports/owed"), ["received", "copies_owed"])
 }
 
 fn void(id: Int) {
@@ -50,7 +50,7 @@ test "a subscription that's entered again can begin with an issue that has shipp
 
     scene.expect_first_issue_needed(subscribe(nour, 3, dollars("90")), 2)
     corrected = subscribe(nour, 3, dollars("90"), 1)
-    expect figures(corrected, ["earned", "unearned", "copies_owed"]) == ["30.00", "60.00", "2"]
+    expect fields_of(corrected, ["earned", "unearned", "copies_owed"]) == ["30.00", "60.00", "2"]
   })
 }
 
@@ -90,8 +90,7 @@ test "a gap is the reader's own, may be in issues that haven't been added, and i
     rima = reader_of("Rima", [(1, 7), (9, 10)])
     scene.expect_first_issue_needed(subscribe(rima, 2, dollars("20")), 8)
     scene.expect_first_issue_needed(subscribe_paid_on(rima, 2, "2026-12-24"), 8)
-    tomorrow = subscribe_paid_on(rima, 2, "2027-03-02")
-    expect tomorrow.status() == 400 and tomorrow.text_at("field") == "paid_on"
+    scene.expect_bad_field(subscribe_paid_on(rima, 2, "2027-03-02"), "paid_on")
     expect subscribe_paid_on(rima, 2, "0000-01-01").status() == 400
     expect subscribe(rima, 2, dollars("10000000.01")).status() == 400
   })
@@ -129,7 +128,8 @@ test "undoing a shipment moves no subscription, and so can leave a gap" {
     expect issues_of(subscribe(nour, 3, dollars("30"))) == (2, 4)
     expect publisher().delete("/issues/1/shipment").status() == 204
 
-    expect figures(publisher().get("/subscriptions/1"), ["first_issue", "last_issue"]) == ["2", "4"]
+    expect fields_of(publisher().get("/subscriptions/1"), ["first_issue", "last_issue"])
+      == ["2", "4"]
     expect publisher().get("/reports/owed/readers").json_at("items")
       == `[{"reader_id":1,"name":"Nour","copies_owed":3,"unearned":30.00}]`
     scene.expect_first_issue_needed(subscribe(nour, 3, dollars("30")), 1)

@@ -9,7 +9,7 @@ with scenarios, Keys, keys.KeyChecks = scene.fake_keys()
 // What's earned, what's unearned and the copies that are owed.
 fn standing(id: Int) -> List<Text> {
   shown = publisher().get("/subscriptions/{id}")
-  ["earned", "unearned", "copies_owed"].map(field => shown.json_at(field))
+  scene.fields_of(shown, ["earned", "unearned", "copies_owed"])
 }
 
 test "a subscription is earned issue by issue, at the rate on receipt" {

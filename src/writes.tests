@@ -23,7 +23,6 @@ pub fn every_write(shop_id: Int = 2) -> List<Write> {
   price = dollars("5")
   delivery =
     json.object().int("shop_id", shop_id).int("issue", 1).int("copies", 4).raw("price", price)
-  terms = json.object().int("copies", 5).raw("price", price)
   [
     Write { method: "POST", path: "/accounts", body: `{"name":"Antoine","role":"shop"}` },
     Write { method: "DELETE", path: "/accounts/{shop_id}/token" },
@@ -39,7 +38,7 @@ pub fn every_write(shop_id: Int = 2) -> List<Write> {
     Write { method: "POST", path: "/issues/1/shipment", body: `{}` },
     Write { method: "PATCH", path: "/issues/1", body: `{"shipped_on":"2027-02-01"}` },
     Write { method: "POST", path: "/deliveries", body: delivery.finish() },
-    Write { method: "PUT", path: "/deliveries/1", body: terms.finish() },
+    Write { method: "PUT", path: "/deliveries/1", body: scene.terms_json(5, price) },
     Write { method: "PUT", path: "/deliveries/1/report", body: `{"sold":3,"returned":2}` },
     Write { method: "POST", path: "/payments", body: scene.payment_json(shop_id, price) },
     Write { method: "POST", path: "/payments/1/void" },
