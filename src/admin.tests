@@ -1,11 +1,9 @@
 // Only the current ADMIN_TOKEN signs in as account 1.
 import keys
 import sql
-import server/db { Schema }
+import server/db
 import server/scenarios { TestClient, start }
 import server/test_db
-import ./database
-import ./main
 import ./scene { publisher, with_server, with_token }
 import ./writes { stored_rows }
 
@@ -30,12 +28,11 @@ test "someone who learned ADMIN_TOKEN is shut out when it's changed" {
 }
 
 test "a token that an earlier version stored for account 1 is refused, and others' still work" {
-  earlier_steps = database.Migrations.steps[..17]
   inserts: List<Sql> = [
     "update account set token_hash = sha256('spare') where id = 1",
     "insert into account (name, role, token_hash) values ('Samir', 'publisher', sha256('samir'))",
   ]
-  test_db.run(main.main, earlier_steps, inserts: inserts, () => {
+  scene.with_old_books(:stored_an_admin_token, inserts, () => {
     admin = change_admin_token()
     expect reads_report(with_token("Samir", "samir")) == 200
     expect reads_report(admin) == 200

@@ -1,25 +1,12 @@
 // Shops' accounts, as the ticket that added them describes. Deliveries and payments are shop A's.
 import keys
 import tasks
-import server/db { Schema }
 import server/scenarios { Reply }
-import server/test_db
-import ./database
-import ./main
 import ./scene {
-  Person, add_account, dollars, fields_of, pay, pounds, profit_fields, publisher, with_server,
+  Person, add_account, dollars, fields_of, pay, pounds, profit_fields, publisher, with_shops,
 }
 
 with scenarios, Keys, keys.KeyChecks = scene.fake_keys()
-
-// Issues 1 to 4 have been added, and 1 to 3 have shipped.
-fn with_shops(test_scene: fn(Person, Person)) {
-  with_server(() => {
-    scene.add_issues(1, 4)
-    for number in 1..=3 { scene.ship(number) }
-    test_scene(add_account("A", "shop"), add_account("B", "shop"))
-  })
-}
 
 // The shop reports that it sold all of these copies.
 fn sell(shop: Person, issue: Int, copies: Int, price: Str) {
@@ -47,7 +34,7 @@ fn standing_at(at: Int) -> List<Text> {
 }
 
 test "a bill in pounds is paid in parts, as the rate moves" {
-  with_shops((a, _) => {
+  with_shops(shipped: 3, (a, _) => {
     delivery = scene.deliver(a.id, 1, 40, pounds("450000", "90000")).int_at("id")
     _ = scene.report(a.client, delivery, 30, 10)
     expect takings(1) == ["0.00", "150.00", "150.00"]
@@ -74,7 +61,7 @@ test "a bill in pounds is paid in parts, as the rate moves" {
 }
 
 test "one payment for several issues is split to the cent" {
-  with_shops((a, _) => {
+  with_shops(shipped: 3, (a, _) => {
     for issue in 1..=3 { sell(a, issue, 10, pounds("300000", "100000")) }
     expect pay(a.id, pounds("9000000", "90000")).json_at("usd") == "100.00"
     expect collected([1, 2, 3]) == ["33.33", "33.34", "33.33"]
@@ -90,7 +77,7 @@ test "one payment for several issues is split to the cent" {
 }
 
 test "money that's paid ahead is credit until the shop reports, and again if that's withdrawn" {
-  with_shops((a, _) => {
+  with_shops(shipped: 3, (a, _) => {
     delivery = scene.deliver(a.id, 1, 40, dollars("5")).int_at("id")
     _ = scene.deliver(a.id, 4, 40, dollars("5"))
     _ = pay(a.id, dollars("200"))
@@ -120,7 +107,7 @@ fn trade_in_both_currencies(shop: Person) {
 }
 
 test "each currency is settled separately" {
-  with_shops((a, _) => {
+  with_shops(shipped: 3, (a, _) => {
     trade_in_both_currencies(a)
     expect fields_of(statement_of(a), ["due.USD", "due.LBP", "credit.USD", "credit.LBP"])
       == ["10.00", "0.00", "0.00", "1000000.00"]
@@ -131,7 +118,7 @@ test "each currency is settled separately" {
 }
 
 test "a late report, a backdated payment and a changed price each move money between issues" {
-  with_shops((a, _) => {
+  with_shops(shipped: 3, (a, _) => {
     price = pounds("450000", "90000")
     first = scene.deliver(a.id, 1, 20, price).int_at("id")
     sell(a, 2, 20, price)
@@ -152,7 +139,7 @@ test "a late report, a backdated payment and a changed price each move money bet
 }
 
 test "bills are listed by issue, even those for nothing, and the oldest that's due is named" {
-  with_shops((a, _) => {
+  with_shops(shipped: 3, (a, _) => {
     scene.ship(4)
     in_pounds = pounds("450000", "90000")
     prices = [copy in_pounds, dollars("0"), dollars("5"), in_pounds]
@@ -178,7 +165,6 @@ test "bills are listed by issue, even those for nothing, and the oldest that's d
 }
 
 test "books from before payments were recorded open with every bill unpaid" {
-  earlier_steps = database.Migrations.steps[..18]
   inserts: List<Sql> = [
     "insert into account (name, role) values ('A', 'shop')",
     "insert into issue values (1, 'No. 1', '2027-02-01')",
@@ -187,7 +173,7 @@ test "books from before payments were recorded open with every bill unpaid" {
       values (2, 1, 40, 450000, 'LBP', 90000, 10)
       """,
   ]
-  test_db.run(main.main, earlier_steps, inserts: inserts, () => {
+  scene.with_old_books(:had_no_payments, inserts, () => {
     expect takings(1) == ["0.00", "150.00", "150.00"]
     _ = pay(2, pounds("13500000", "90000"))
     expect takings(1) == ["150.00", "0.00", "150.00"]
@@ -195,7 +181,7 @@ test "books from before payments were recorded open with every bill unpaid" {
 }
 
 test "a payment that's sent twice gives its credit once, and none when it's void" {
-  with_shops((a, _) => {
+  with_shops(shipped: 3, (a, _) => {
     keyed = publisher().with_header("idempotency-key", "receipt-1")
     for _ in 0..2 {
       _ = keyed.post("/payments", scene.payment_json(a.id, dollars("10")))
@@ -208,7 +194,7 @@ test "a payment that's sent twice gives its credit once, and none when it's void
 }
 
 test "a shop reads its own statement, and another's is like one that doesn't exist" {
-  with_shops((a, b) => {
+  with_shops(shipped: 3, (a, b) => {
     trade_in_both_currencies(a)
     clerk = add_account("Rima", "staff")
     path = "/shops/{a.id}/statement"
@@ -227,7 +213,7 @@ test "a shop reads its own statement, and another's is like one that doesn't exi
 }
 
 test "a statement's total can be more pounds than fit in 64 bits" {
-  with_shops((a, _) => {
+  with_shops(shipped: 3, (a, _) => {
     scene.add_issues(5, 10)
     for number in 4..=10 { scene.ship(number) }
     for number in 1..=10 {
@@ -240,7 +226,7 @@ test "a statement's total can be more pounds than fit in 64 bits" {
 }
 
 test "the shops report lists every shop by id, in pages, for the publisher alone" {
-  with_shops((a, b) => {
+  with_shops(shipped: 3, (a, b) => {
     for client in [copy a.client, scene.add_staff()] {
       expect client.get("/reports/shops").status() == 403
     }
@@ -255,7 +241,7 @@ test "the shops report lists every shop by id, in pages, for the publisher alone
 }
 
 test "an issue is still due if what's left of its bill is worth less than half a cent" {
-  with_shops((a, _) => {
+  with_shops(shipped: 3, (a, _) => {
     sell(a, 2, 1, pounds("90001", "90000"))
     _ = pay(a.id, pounds("90000", "90000"))
     expect standing_at(0) == ["1.00", "1.00", "0.00", "0.00", "2"]
@@ -264,7 +250,7 @@ test "an issue is still due if what's left of its bill is worth less than half a
 
 test "the shops report adds up while clerks pay and void, and the shop reports" {
   set_time_limit(5m)
-  with_shops((a, _) => {
+  with_shops(shipped: 3, (a, _) => {
     delivery = scene.deliver(a.id, 1, 40, dollars("5")).int_at("id")
     mistake = pay(a.id, dollars("70")).int_at("id")
     replies = simulate(only: [], () => tasks.map_index(5, task => match task {

@@ -2,18 +2,9 @@
 import keys
 import tasks
 import server/scenarios { Reply }
-import ./scene { Person, add_account, dollars, fields_of, pay, pounds, publisher, with_server }
+import ./scene { Person, add_account, dollars, fields_of, pay, pounds, publisher, with_shops }
 
 with scenarios, Keys, keys.KeyChecks = scene.fake_keys()
-
-// Issues 1 to 9 have been added, and 1 to 8 have shipped.
-fn with_shops(test_scene: fn(Person, Person)) {
-  with_server(() => {
-    scene.add_issues(1, 9)
-    for number in 1..=8 { scene.ship(number) }
-    test_scene(add_account("A", "shop"), add_account("B", "shop"))
-  })
-}
 
 // Delivers copies at five dollars each, and returns the delivery's id.
 fn send(shop: Person, issue: Int, copies: Int) -> Int {
@@ -47,7 +38,7 @@ fn stock_shelves(shop: Person) -> Int {
 }
 
 test "a delivery is expected to sell just while its issue has shipped" {
-  with_shops((a, _) => {
+  with_shops(shipped: 8, (a, _) => {
     _ = stock_shelves(a)
     before = own_statement(a)
     expect before.json_at("expected")
@@ -66,7 +57,7 @@ test "a delivery is expected to sell just while its issue has shipped" {
 }
 
 test "a report turns its line into a bill and moves the others, until it's withdrawn" {
-  with_shops((a, _) => {
+  with_shops(shipped: 8, (a, _) => {
     second = stock_shelves(a)
     report(a, second, 8, 12)
     expect fields_of(own_statement(a), ["expected", "bills.1.issue", "bills.1.billed"])
@@ -84,7 +75,7 @@ test "a report turns its line into a bill and moves the others, until it's withd
 }
 
 test "an expected sale adds nothing to what's due, and uses up no credit" {
-  with_shops((a, _) => {
+  with_shops(shipped: 8, (a, _) => {
     _ = stock_shelves(a)
     totals = ["due.USD", "credit.USD", "likely_due.USD"]
     first = pay(a.id, dollars("200")).int_at("id")
@@ -102,7 +93,7 @@ test "an expected sale adds nothing to what's due, and uses up no credit" {
 }
 
 test "a line in pounds stays in pounds, whatever the rate or the credit in dollars" {
-  with_shops((a, _) => {
+  with_shops(shipped: 8, (a, _) => {
     report(a, send(a, 1, 40), 30, 10)
     _ = pay(a.id, dollars("200"))
     second = scene.deliver(a.id, 2, 10, pounds("450000", "90000")).int_at("id")
@@ -119,7 +110,7 @@ test "a line in pounds stays in pounds, whatever the rate or the credit in dolla
 }
 
 test "lines are in order of issue, even at 0, and go by the same six reports as profit does" {
-  with_shops((a, _) => {
+  with_shops(shipped: 8, (a, _) => {
     var ids = Map<Int, Int>()
     for issue in [8, 3, 1, 5, 7, 2, 6, 4] { ids[issue] = send(a, issue, 10) }
     report(a, ids[1], 0, 10)
@@ -134,7 +125,7 @@ test "lines are in order of issue, even at 0, and go by the same six reports as 
 }
 
 test "the only delivery in the books is expected to sell half, on its own shop's statement alone" {
-  with_shops((a, b) => {
+  with_shops(shipped: 8, (a, b) => {
     _ = send(a, 1, 5)
     expect lines(a) == [(1, 2, "10.00")]
     expect fields_of(own_statement(a), ["bills", "due.USD", "likely_due.USD"])
@@ -145,7 +136,7 @@ test "the only delivery in the books is expected to sell half, on its own shop's
 }
 
 test "a shop with no reports is expected to sell half, however the others sell and whoever asks" {
-  with_shops((a, b) => {
+  with_shops(shipped: 8, (a, b) => {
     _ = send(a, 1, 100)
     before = own_statement(a)
     report(b, send(b, 1, 100), 93, 7)
@@ -159,7 +150,7 @@ test "a shop with no reports is expected to sell half, however the others sell a
 }
 
 test "what's likely due can be more pounds than fit in 64 bits" {
-  with_shops((a, _) => {
+  with_shops(shipped: 8, (a, _) => {
     scene.add_issues(10, 11)
     for number in 9..=11 { scene.ship(number) }
     report(a, send(a, 1, 1), 1, 0)
@@ -175,7 +166,7 @@ test "what's likely due can be more pounds than fit in 64 bits" {
 
 test "each delivery is on the statement once, while one report is made and another withdrawn" {
   set_time_limit(5m)
-  with_shops((a, _) => {
+  with_shops(shipped: 8, (a, _) => {
     (first, second) = (send(a, 1, 40), send(a, 2, 20))
     report(a, first, 30, 10)
     replies = simulate(only: [], () => tasks.map_index(3, task => match task {

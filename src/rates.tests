@@ -1,11 +1,7 @@
 // No request can give a rate below 1,000, but the books may have one from before that was refused.
 import keys
 import sql
-import server/db { Schema }
 import server/scenarios { Reply }
-import server/test_db
-import ./database
-import ./main
 import ./scene { dollars, pounds, publisher, with_server }
 import ./writes { stored_rows }
 
@@ -69,7 +65,7 @@ fn with_mistyped_books(test_scene: fn()) {
       values (3, 89500, 'LBP', 89.5, '2027-02-01', 'LBP', 1000)
       """,
   ]
-  test_db.run(main.main, database.Migrations.steps[..20], inserts: inserts, test_scene)
+  scene.with_old_books(:took_low_rates, inserts, test_scene)
 }
 
 fn shown(path: Str, field: Str) -> Text { publisher().get(path).json_at(field) }

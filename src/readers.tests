@@ -1,10 +1,6 @@
 import json
 import keys
-import server/db { Schema }
 import server/scenarios
-import server/test_db
-import ./database
-import ./main
 import ./scene { publisher, with_server }
 
 with scenarios, Keys, keys.KeyChecks = scene.fake_keys()
@@ -73,7 +69,7 @@ test "a search finds readers who were already in the books, however far apart th
       from generate_series(1, 3500) n
       """,
   ]
-  test_db.run(main.main, database.Migrations.steps[..20], inserts: inserts, () => {
+  scene.with_old_books(:took_low_rates, inserts, () => {
     for limit in [1, 2, 3, 4, 100] {
       expect found("elie", limit) == ["Élie 1", "Élie 1000", "Élie 1001", "Élie 3500"]
     }

@@ -1,19 +1,8 @@
 import keys
 import server/scenarios
-import ./scene { add_issues, add_reader, dollars, publisher, ship, with_server }
+import ./scene { add_issues, add_reader, add_subscriber, dollars, publisher, ship, with_server }
 
 with scenarios, Keys, keys.KeyChecks = scene.fake_keys()
-
-// Adds a reader with a subscription for each first and last issue, and returns the last one's id.
-fn reader_of(runs: [(Int, Int)]) -> Int {
-  reader = add_reader("A reader")
-  var id = 0
-  for (first, last) in runs {
-    id = scene.subscribe(reader, last - first + 1, dollars("20"), first).int_at("id")
-  }
-
-  id
-}
 
 fn overall() -> List<Text> {
   shown = publisher().get("/reports/renewals")
@@ -23,10 +12,10 @@ fn overall() -> List<Text> {
 test "a subscription is due once its last issue ships, and is renewed from the very next" {
   with_server(() => {
     add_issues(1, 3)
-    _ = reader_of([(1, 2), (3, 4)])
-    _ = reader_of([(1, 2), (4, 5)])
-    _ = reader_of([(1, 2)])
-    _ = reader_of([(1, 3), (3, 6)])
+    _ = add_subscriber([(1, 2), (3, 4)])
+    _ = add_subscriber([(1, 2), (4, 5)])
+    _ = add_subscriber([(1, 2)])
+    _ = add_subscriber([(1, 3), (3, 6)])
     ship(1)
     expect overall() == ["0", "0", "0", "null"]
     ship(2)
@@ -41,8 +30,10 @@ test "a subscription is due once its last issue ships, and is renewed from the v
 test "a second copy isn't a renewal, and nor is a void subscription" {
   with_server(() => {
     add_issues(1, 1)
-    _ = reader_of([(1, 1), (1, 1), (1, 4)])
-    for id in [reader_of([(1, 1), (2, 3)]), reader_of([(1, 1)])] {
+    _ = add_subscriber([(1, 1), (1, 1), (1, 4)])
+    renewal = scene.subscribe(add_subscriber([(1, 1)]), 2, dollars("20"), 2)
+    only_copy = scene.subscribe(add_reader("A reader"), 1, dollars("20"), 1)
+    for id in [renewal.int_at("id"), only_copy.int_at("id")] {
       expect publisher().post("/subscriptions/{id}/void", "").status() == 204
     }
 
@@ -55,7 +46,7 @@ test "a second copy that starts later isn't a renewal, wherever it ends" {
   second_copy = each((2, 3), (2, 6), (6, 6), (6, 9))
   with_server(() => {
     add_issues(1, 6)
-    _ = reader_of([(1, 6), second_copy])
+    _ = add_subscriber([(1, 6), second_copy])
     for number in 1..=6 { ship(number) }
     expect overall()[1..] == ["0", "0", "0.0"]
   })
@@ -64,7 +55,7 @@ test "a second copy that starts later isn't a renewal, wherever it ends" {
 test "a reader who has missed no issue hasn't come back" {
   with_server(() => {
     add_issues(1, 6)
-    _ = reader_of([(1, 6), (2, 3), (7, 10)])
+    _ = add_subscriber([(1, 6), (2, 3), (7, 10)])
     for number in 1..=6 { ship(number) }
     expect overall() == ["2", "1", "0", "50.0"]
   })
@@ -73,7 +64,7 @@ test "a reader who has missed no issue hasn't come back" {
 test "a reader who had two copies comes back once, after the longer one" {
   with_server(() => {
     add_issues(1, 4)
-    _ = reader_of([(1, 1), (1, 4), (7, 8)])
+    _ = add_subscriber([(1, 1), (1, 4), (7, 8)])
     for number in 1..=4 { ship(number) }
     expect overall() == ["2", "0", "1", "0.0"]
     expect publisher().get("/reports/renewals").int_at("issues.1.came_back") == 1
@@ -83,7 +74,7 @@ test "a reader who had two copies comes back once, after the longer one" {
 // Ships these issues to one reader, who has these subscriptions.
 fn expect_overall(shipped: Int, runs: [(Int, Int)], expected: [Str]) {
   add_issues(1, shipped)
-  _ = reader_of(runs)
+  _ = add_subscriber(runs)
   for number in 1..=shipped { ship(number) }
   expect overall().join(" ") == expected.join(" ")
 }

@@ -2,6 +2,7 @@
 // clock starts on 2027-03-01, just after 09:00 UTC.
 import json
 import keys { FakeKeys }
+import sql
 import server/db { Schema }
 import server/scenarios { Reply, TestClient, as_user }
 import server/test_db
@@ -16,6 +17,29 @@ pub fn fake_keys() -> FakeKeys {
 }
 
 pub fn with_server(scene: fn()) { test_db.run(main.main, database.Migrations.steps, scene) }
+
+// Earlier versions of the program, and how many of the migrations each had. Those are only ever
+// added at the end, so these numbers don't change.
+pub table OldVersion    | migrations: Size {
+  stored_an_admin_token | 17  // before erase_admin_token
+  had_no_payments       | 18  // before create_payment
+  took_low_rates        | 20  // before subscription_rate
+}
+
+// Starts today's server on the books of an earlier version, which hold what `inserts` add.
+pub fn with_old_books(version: OldVersion, inserts: [Sql], scene: fn()) {
+  test_db.run(main.main, database.Migrations.steps[..version.migrations], inserts: inserts, scene)
+}
+
+// The issues from 1 to `shipped` have shipped, and one more has been added. The scene is given two
+// shops, A and B.
+pub fn with_shops(shipped: Int, scene: fn(Person, Person)) {
+  with_server(() => {
+    add_issues(1, shipped + 1)
+    for number in 1..=shipped { ship(number) }
+    scene(add_account("A", "shop"), add_account("B", "shop"))
+  })
+}
 
 pub fn with_token(name: Str, token: Str) -> TestClient {
   as_user(name).with_header("authorization", "Bearer {token}")
@@ -71,6 +95,18 @@ pub fn subscription_json(reader_id: Int, issues: Int, paid: Str, first_issue: In
 
 pub fn subscribe(reader_id: Int, issues: Int, paid: Str, first_issue: Int? = none) -> Reply {
   publisher().post("/subscriptions", subscription_json(reader_id, issues, paid, first_issue))
+}
+
+// Adds a reader with a subscription for each first and last issue, and returns the reader's id.
+pub fn add_subscriber(runs: [(Int, Int)]) -> Int {
+  reader = add_reader("A reader")
+  for (first, last) in runs {
+    added = subscribe(reader, last - first + 1, dollars("20"), first)
+    expect added.status() == 201
+    expect (added.int_at("first_issue"), added.int_at("last_issue")) == (first, last)
+  }
+
+  reader
 }
 
 pub fn expect_first_issue_needed(reply: Reply, lacked: Int) {

@@ -54,16 +54,6 @@ test "a subscription that's entered again can begin with an issue that has shipp
   })
 }
 
-// Adds a reader with a subscription for each first and last issue.
-fn reader_of(name: Str, runs: [(Int, Int)]) -> Int {
-  reader = add_reader(name)
-  for (first, last) in runs {
-    expect issues_of(subscribe(reader, last - first + 1, dollars("20"), first)) == (first, last)
-  }
-
-  reader
-}
-
 fn subscribe_paid_on(reader: Int, issues: Int, day: Str, first_issue: Int? = none) -> Reply {
   body = json.object().int("reader_id", reader).int("issues", issues).raw("paid", dollars("20"))
   publisher()
@@ -73,7 +63,7 @@ fn subscribe_paid_on(reader: Int, issues: Int, day: Str, first_issue: Int? = non
 test "a missed issue is no reason to refuse once it has shipped" {
   with_server(() => {
     add_issues(1, 6)
-    karim = reader_of("Karim", [(1, 2), (5, 6)])
+    karim = scene.add_subscriber([(1, 2), (5, 6)])
     for number in 1..=3 { ship(number) }
     scene.expect_first_issue_needed(subscribe(karim, 2, dollars("20")), 4)
     ship(4)
@@ -84,10 +74,10 @@ test "a missed issue is no reason to refuse once it has shipped" {
 test "a gap is the reader's own, may be in issues that haven't been added, and is refused last" {
   with_server(() => {
     add_issues(1, 6)
-    karim = reader_of("Karim", [(1, 4), (2, 3), (5, 6)])
+    karim = scene.add_subscriber([(1, 4), (2, 3), (5, 6)])
     expect issues_of(subscribe(karim, 2, dollars("20"))) == (7, 8)
 
-    rima = reader_of("Rima", [(1, 7), (9, 10)])
+    rima = scene.add_subscriber([(1, 7), (9, 10)])
     scene.expect_first_issue_needed(subscribe(rima, 2, dollars("20")), 8)
     scene.expect_first_issue_needed(subscribe_paid_on(rima, 2, "2026-12-24"), 8)
     scene.expect_bad_field(subscribe_paid_on(rima, 2, "2027-03-02"), "paid_on")
@@ -150,7 +140,7 @@ test "the day of payment doesn't decide the start" {
 test "a gap is counted from where the books begin, however far off the reader's last issue is" {
   with_server(() => {
     add_issues(1047, 1047)
-    nour = reader_of("Nour", [(1_000_000, 1_000_239)])
+    nour = scene.add_subscriber([(1_000_000, 1_000_239)])
     scene.expect_first_issue_needed(subscribe(nour, 2, dollars("20")), 1047)
   })
 }
@@ -158,7 +148,7 @@ test "a gap is counted from where the books begin, however far off the reader's 
 test "a refusal saves nothing, and leaves its idempotency key for the corrected request" {
   with_server(() => {
     add_issues(1, 1)
-    nour = reader_of("Nour", [(4, 6)])
+    nour = scene.add_subscriber([(4, 6)])
     body = scene.subscription_json(nour, 3, dollars("90"))
     write = Write { method: "POST", path: "/subscriptions", body }
     before = stored_rows()
@@ -174,7 +164,7 @@ test "clerks who race to fill a gap and to renew leave the reader with each issu
   set_time_limit(5m)
   with_server(() => {
     add_issues(1, 1)
-    nour = reader_of("Nour", [(4, 6)])
+    nour = scene.add_subscriber([(4, 6)])
     replies = simulate(only: [], () => tasks.map_index(3, clerk => {
       subscribe(nour, 3, dollars("90"), if clerk == 0 { 1 } else { none })
     }))
