@@ -2,68 +2,16 @@
 """Runs two copies of the built server on one database. Several clerks enter a magazine's history at
 once, along with the largest values that are allowed, and the reports have to add up after a kill.
 """
-import json
-import os
 import random
-import subprocess
-import time
 import timeit
-import urllib.error
-import urllib.request
-import uuid
 from concurrent.futures import ThreadPoolExecutor
 from decimal import ROUND_HALF_UP, Decimal
 
-TOKEN = "the-admin-token-for-this-script"
-PORTS = [int(os.environ["PORT"]), int(os.environ["PORT"]) + 1]
+from service import Service, timed
+
 READERS, ISSUES, SHIPPED, SHOPS = 400, 100, 90, 10
-servers = []
-
-
-def start(port):
-    settings = dict(os.environ, PORT=str(port), ADMIN_TOKEN=TOKEN)
-    with open(f"{port}.log", "a") as log:
-        servers.append(subprocess.Popen([os.environ["PROGRAM"]], env=settings, stderr=log))
-    for _ in range(600):
-        try:
-            urllib.request.urlopen(f"http://127.0.0.1:{port}/healthz", timeout=5).close()
-            return
-        except OSError:
-            time.sleep(0.1)
-    raise SystemExit("the server didn't start:\n" + open(f"{port}.log").read())
-
-
-def stop_all():
-    while servers:
-        server = servers.pop()
-        server.kill()
-        server.wait()
-
-
-def call(method, path, body=None):
-    request = urllib.request.Request(
-        f"http://127.0.0.1:{random.choice(PORTS)}{path}",
-        method=method,
-        data=None if body is None else json.dumps(body).encode(),
-        headers={
-            "authorization": f"Bearer {TOKEN}",
-            "content-type": "application/json",
-            "idempotency-key": str(uuid.uuid4()),
-        },
-    )
-    try:
-        with urllib.request.urlopen(request, timeout=60) as reply:
-            return json.load(reply, parse_float=Decimal)
-    except urllib.error.HTTPError as refusal:
-        raise SystemExit(f"{method} {path} got {refusal.code}: {refusal.read()}")
-
-
-def every_page(path):
-    page = call("GET", path)
-    yield from page["items"]
-    while page.get("next"):
-        page = call("GET", f"{path}?after={page['next']}")
-        yield from page["items"]
+service = Service(copies=2, sends_idempotency_keys=True)
+call, every_page = service.call, service.every_page
 
 
 def subscribe(reader, issues, first_issue, pounds, rate):
@@ -142,10 +90,10 @@ def check_largest_account():
 
     statement = timed("the largest statement", lambda: call("GET", f"/shops/{shop}/statement"))
     assert statement["due"] == {"USD": 0, "LBP": SHIPPED * 10**16 - 200 * 10**12}
-    shops = timed("shops", lambda: list(every_page("/reports/shops")))
+    shops = timed("shops", lambda: every_page("/reports/shops"))
     assert shops[-1]["collected"] == 200 * 10**7 and shops[-1]["oldest_due_issue"] == 1
     assert all(line["received"] == line["collected"] + line["credit"] for line in shops)
-    issues = list(every_page("/reports/profit"))
+    issues = every_page("/reports/profit")
     for figure in ["collected", "unpaid"]:
         assert sum(line[figure] for line in shops) == sum(line[figure] for line in issues)
 
@@ -162,13 +110,6 @@ def check_largest_forecast():
     statement = timed("the largest forecast", lambda: call("GET", f"/shops/{shop}/statement"))
     assert [line["amount"] for line in statement["expected"]] == [10**16] * (SHIPPED - 1)
     assert statement["likely_due"] == {"USD": 0, "LBP": SHIPPED * 10**16}
-
-
-def timed(name, work):
-    began = time.monotonic()
-    result = work()
-    print(f"{name}: {time.monotonic() - began:.2f} s")
-    return result
 
 
 def check_bulk_reader():
@@ -190,8 +131,6 @@ def check_bulk_reader():
 
 
 def main():
-    for port in PORTS:
-        start(port)
     for number in range(1, ISSUES + 1):
         call("POST", "/issues", {"number": number, "title": f"No. {number}"})
         if number <= SHIPPED:
@@ -202,13 +141,12 @@ def main():
         newsstand = timed("deliveries", lambda: sum(clerks.map(add_shop, range(SHOPS))))
     received += enter_the_largest()
 
-    stop_all()
-    for port in PORTS:
-        start(port)
+    service.kill()
+    service.start()
 
     owed = timed("owed", lambda: call("GET", "/reports/owed"))
-    readers = timed("owed by reader", lambda: list(every_page("/reports/owed/readers")))
-    issues = timed("profit", lambda: list(every_page("/reports/profit")))
+    readers = timed("owed by reader", lambda: every_page("/reports/owed/readers"))
+    issues = timed("profit", lambda: every_page("/reports/profit"))
     renewals = timed("renewals", lambda: call("GET", "/reports/renewals"))
     assert owed["received"] == received == owed["earned"] + owed["unearned"]
     assert sum(reader["unearned"] for reader in readers) == owed["unearned"]
@@ -222,7 +160,5 @@ def main():
     check_bulk_reader()
 
 
-try:
+with service:
     main()
-finally:
-    stop_all()
