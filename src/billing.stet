@@ -11,7 +11,7 @@ import ./fields { Paging }
 import ./forecast { Expected, Unreported }
 import ./history { read_histories }
 import ./money { Currency, Units, Usd }
-import ./settling { Account, Bill, Payment }
+import ./settling { Bill, Ledgers, Payment }
 
 pub fn add_routes(edit router: http.Router<User>) {
   router.query("GET /shops/:id/statement", show_statement)
@@ -22,13 +22,13 @@ data ShopBill is Row { shop_id: Int, bill: Bill }
 data ShopPayment is Row { shop_id: Int, payment: Payment }
 data Trade { bills: List<Bill> = [], payments: List<Payment> = [] }
 
-// Returns the account of each of these shops, in the same order.
-pub fn read_accounts(
+// Returns the ledgers of each of these shops, in the same order.
+pub fn read_ledgers(
   edit tx: Tx,
   shop_ids: [Int],
   deliveries: sql.Rows<Deliveries>,
   payments: sql.Rows<Payments>,
-) -> List<Account> {
+) -> List<Ledgers> {
   billed = tx.all<ShopBill>("""
     select shop_id, issue, sold, amount, currency, rate from {deliveries}
     where shop_id = any({shop_ids}) and sold is not null order by shop_id, issue
@@ -41,7 +41,7 @@ pub fn read_accounts(
   var trades = Map.of(shop_ids, id => (id, Trade {}))
   for found in billed { trades[found.shop_id].bills.push(found.bill) }
   for found in paid { trades[found.shop_id].payments.push(found.payment) }
-  trades.map((_, trade) => settling.account(trade.bills, trade.payments))
+  trades.map((_, trade) => settling.settle_shop(trade.bills, trade.payments))
 }
 
 data Totals { usd: json.Number, lbp: json.Number }
@@ -64,10 +64,10 @@ data Statement is Json {
 fn show_statement(user: ShopOrStaff, edit tx: Tx, id: Int) -> Statement {
   _ = error.found(tx.one<Int>("select id from {access.reachable_shops(user)} where id = {id}"))
   deliveries = access.reachable_deliveries(user).read_only()
-  account = read_accounts(edit tx, [id], deliveries, access.reachable_payments(user))[0]
+  ledgers = read_ledgers(edit tx, [id], deliveries, access.reachable_payments(user))[0]
   expected = read_expected(user, edit tx, id)
 
-  Account { dollars, pounds } = account
+  Ledgers { dollars, pounds } = ledgers
   likely_due = Totals {
     usd: decimal(forecast.likely_due(:usd, dollars, expected)),
     lbp: decimal(forecast.likely_due(:lbp, pounds, expected)),
@@ -76,7 +76,7 @@ fn show_statement(user: ShopOrStaff, edit tx: Tx, id: Int) -> Statement {
   Statement {
     due: Totals { usd: decimal(dollars.due()), lbp: decimal(pounds.due()) },
     credit: Totals { usd: decimal(dollars.credit), lbp: decimal(pounds.credit) },
-    bills: account.bills().sorted_by(bill => bill.issue).map(bill => Line {
+    bills: ledgers.bills().sorted_by(bill => bill.issue).map(bill => Line {
       issue: bill.issue,
       currency: bill.currency,
       billed: bill.billed,
@@ -132,29 +132,29 @@ fn list_shops(publisher: Publisher, edit tx: Tx, paging: Paging) -> Page<Standin
     """
   page = tx.page<Shop>(shops, "id", paging.page())
   ids = page.items.map(shop => shop.id)
-  accounts = read_accounts(edit tx, ids, access.deliveries(staff).read_only(), payments)
+  by_shop = read_ledgers(edit tx, ids, access.deliveries(staff).read_only(), payments)
   Page {
-    items: List.filled_by(ids.size, at => standing(page.items[at], accounts[at])),
+    items: List.filled_by(ids.size, at => standing(page.items[at], by_shop[at])),
     next: page.next,
   }
 }
 
-fn standing(shop: Shop, account: Account) -> Standing {
+fn standing(shop: Shop, ledgers: Ledgers) -> Standing {
   claim result.collected.units + result.credit.units
-    == settling.held(account.dollars) + settling.held(account.pounds)
+    == settling.held(ledgers.dollars) + settling.held(ledgers.pounds)
   claim match result.oldest_due_issue {
-    none => every bill in account.bills() { bill.due <= 0 }
-    some(oldest) => (any bill in account.bills() { bill.due > 0 and bill.issue == oldest })
-      and (every bill in account.bills() { bill.due <= 0 or bill.issue >= oldest })
+    none => every bill in ledgers.bills() { bill.due <= 0 }
+    some(oldest) => (any bill in ledgers.bills() { bill.due > 0 and bill.issue == oldest })
+      and (every bill in ledgers.bills() { bill.due <= 0 or bill.issue >= oldest })
   }
 
-  bills = account.bills()
+  bills = ledgers.bills()
   Standing {
     shop_id: shop.id,
     name: shop.name,
     received: shop.received,
     collected: bills.sum(bill => bill.collected),
-    credit: account.dollars.credit_usd + account.pounds.credit_usd,
+    credit: ledgers.dollars.credit_usd + ledgers.pounds.credit_usd,
     unpaid: bills.sum(bill => bill.unpaid),
     oldest_due_issue: bills.filter(bill => bill.due > 0).map(bill => bill.issue).min(),
   }

@@ -1,4 +1,5 @@
-// Shops' accounts, as the ticket that added them describes. Deliveries and payments are shop A's.
+// How shops' payments settle their bills, as statements and reports show it. Deliveries and
+// payments are shop A's, unless a test says otherwise.
 import keys
 import tasks
 import server/scenarios { Reply }

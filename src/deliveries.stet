@@ -39,7 +39,7 @@ type Sent = Copies where it >= 1
 data NewDelivery is Json { shop_id: Int, issue: Int, copies: Sent, price: NewMoney }
 
 fn deliver(staff: Staff, edit tx: Tx, new: NewDelivery) -> Created<Delivery> {
-  _ = fields.value("price", new.price, new.copies)
+  fields.must_be_within_limit("price", new.price, new.copies)
   _ = issues.find(staff, edit tx, new.issue)
   _ = error.found(tx.one<Int>("select id from {access.shops(staff)} where id = {new.shop_id}"))
 
@@ -71,7 +71,7 @@ data Terms is Json { copies: Sent, price: NewMoney }
 
 // This is for sending a shop more copies, and for correcting the price or the expected rate.
 fn replace_terms(staff: Staff, edit tx: Tx, id: Int, new: Terms) -> Delivery {
-  _ = fields.value("price", new.price, new.copies)
+  fields.must_be_within_limit("price", new.price, new.copies)
   deliveries = access.deliveries(staff)
   delivery = error.found(tx.find<Delivery>(deliveries, id))
   if delivery.returned is not none and new.copies != delivery.copies { fail already_reported() }

@@ -92,13 +92,14 @@ pub data Sale is Json {
   unpaid: Usd = 0,
 } where if basis == :reported { usd == collected + unpaid } else { collected == 0 and unpaid == 0 }
 
-// The payments that belong to one issue, whether or not it has shipped.
-pub data Payments is Row { subscriptions: Usd, advertising: Usd, costs: Usd }
+// What readers and advertisers have paid for one issue, and what it has cost, whether or not it has
+// shipped. What shops pay is in their sales.
+pub data IssueSums is Row { subscriptions: Usd, advertising: Usd, costs: Usd }
 
 // `newsstand` is what shops have paid, what they still owe, and what they haven't confirmed, which
 // is `estimated`. `unearned` is what readers and advertisers have paid for an issue that hasn't
 // shipped.
-pub data Statement is Json {
+pub data Earnings is Json {
   subscriptions: Usd = 0,
   advertising: Usd = 0,
   newsstand: Usd = 0,
@@ -111,10 +112,10 @@ pub data Statement is Json {
   unearned: Usd = 0,
 }
 
-pub fn statement(is_shipped: Bool, paid: Payments, sales: [Sale]) -> Statement {
+pub fn for_issue(is_shipped: Bool, sums: IssueSums, sales: [Sale]) -> Earnings {
   claim result.revenue == result.subscriptions + result.advertising + result.newsstand
   claim result.newsstand == result.collected + result.unpaid + result.estimated
-  claim result.costs == paid.costs and result.profit == result.revenue - paid.costs
+  claim result.costs == sums.costs and result.profit == result.revenue - sums.costs
 
   // An issue earns nothing until it ships.
   claim if not is_shipped {
@@ -127,8 +128,8 @@ pub fn statement(is_shipped: Bool, paid: Payments, sales: [Sale]) -> Statement {
   }
 
   claim if is_shipped {
-    result.subscriptions == paid.subscriptions
-      and result.advertising == paid.advertising
+    result.subscriptions == sums.subscriptions
+      and result.advertising == sums.advertising
       and result.newsstand == sales.sum(sale => sale.usd)
       and result.collected == sales.sum(sale => sale.collected)
       and result.unpaid == sales.sum(sale => sale.unpaid)
@@ -136,7 +137,7 @@ pub fn statement(is_shipped: Bool, paid: Payments, sales: [Sale]) -> Statement {
 
   // No payment is lost or counted twice.
   claim result.subscriptions + result.advertising + result.unearned
-    == paid.subscriptions + paid.advertising
+    == sums.subscriptions + sums.advertising
 
   claim if is_shipped {
     result.estimated.units
@@ -153,15 +154,15 @@ pub fn statement(is_shipped: Bool, paid: Payments, sales: [Sale]) -> Statement {
   // Once every shop has reported, nothing is marked as estimated.
   claim if sales.all(sale => sale.basis == :reported) { result.estimated == 0 }
 
-  Payments { subscriptions, advertising, costs } = paid
+  IssueSums { subscriptions, advertising, costs } = sums
   if not is_shipped {
-    return Statement { costs, profit: -costs, unearned: subscriptions + advertising }
+    return Earnings { costs, profit: -costs, unearned: subscriptions + advertising }
   }
 
   newsstand = sales.sum(sale => sale.usd)
   estimated = sales.filter(sale => sale.basis != :reported).sum(sale => sale.usd)
   revenue = subscriptions + advertising + newsstand
-  Statement {
+  Earnings {
     subscriptions,
     advertising,
     newsstand,

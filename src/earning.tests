@@ -14,7 +14,7 @@ test "only the issues that have shipped are earned" {
 }
 
 test "an issue's revenue waits for it to ship, and its costs don't" {
-  paid = Payments { subscriptions: 300, advertising: 500, costs: 700 }
+  sums = IssueSums { subscriptions: 300, advertising: 500, costs: 700 }
   sales = [
     Sale {
       shop_id: 1,
@@ -29,8 +29,8 @@ test "an issue's revenue waits for it to ship, and its costs don't" {
     Sale { shop_id: 2, copies: 10, sold: 5, returned: 5, basis: :shop_history, usd: 25 },
   ]
 
-  expect statement(false, paid, sales) == Statement { costs: 700, profit: -700, unearned: 800 }
-  expect statement(true, paid, sales) == Statement {
+  expect for_issue(false, sums, sales) == Earnings { costs: 700, profit: -700, unearned: 800 }
+  expect for_issue(true, sums, sales) == Earnings {
     subscriptions: 300,
     advertising: 500,
     newsstand: 65,

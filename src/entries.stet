@@ -43,8 +43,8 @@ data NewEntry is Json {
 
 // The issue may have shipped already, since bills and advertisers' money often come late.
 fn add_entry(staff: Staff, edit tx: Tx, new: NewEntry) -> Created<Entry> {
-  usd = fields.value("paid", new.paid)
-  paid_on = fields.day_so_far("paid_on", new.paid_on)
+  usd = fields.value_in_dollars("paid", new.paid)
+  paid_on = fields.past_day_or_today("paid_on", new.paid_on)
   _ = issues.find(staff, edit tx, new.issue)
 
   Created(row.required(tx.execute_one<Entry>("""

@@ -16,15 +16,32 @@ pub type IssueNumber = Int where 0 <= it <= 1_000_000
 
 const beirut = tzdata.load("Asia/Beirut") else panic("the tz database has Beirut")
 
-// Returns the day that something happened on, which is today in Beirut if none was given. Fails
-// with 400 if that's in the future.
-pub fn day_so_far(field: Str, given: Date?) -> Date {
-  today = beirut.to_local(Clock.now()).date
-  day = given else today
-  error.check_field(field, if day <= today { some(day) } else { none }, "can't be in the future")
+fn today() -> Date { beirut.to_local(Clock.now()).date }
+
+// Fails with 400 if the day is after today in Beirut.
+pub fn must_not_be_future(field: Str, day: Date) {
+  _ = error.check_field(
+    field,
+    if day <= today() { some(day) } else { none },
+    "can't be in the future",
+  )
 }
 
-// Returns what `count` times this money is worth. Fails with 400 if that's too much for the books.
-pub fn value(field: Str, given: NewMoney, count: Copies = 1) -> Value {
-  error.check_field(field, given.money().value(count), "must come to at most 10,000,000 dollars")
+// Returns the day that was given, or else today in Beirut. Fails with 400 for one in the future.
+pub fn past_day_or_today(field: Str, given: Date?) -> Date {
+  day = given else return today()
+  must_not_be_future(field, day)
+  day
+}
+
+const over_limit: Literal = "must come to at most 10,000,000 dollars"
+
+// Fails with 400 if the money is worth too much for the books.
+pub fn value_in_dollars(field: Str, given: NewMoney) -> Value {
+  error.check_field(field, given.money().value(), over_limit)
+}
+
+// Fails with 400 if this many copies, at this price, are worth too much for the books.
+pub fn must_be_within_limit(field: Str, price: NewMoney, copies: Copies) {
+  _ = error.check_field(field, price.money().value(copies), over_limit)
 }

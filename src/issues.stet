@@ -57,21 +57,16 @@ data Correction is Json { title: Name? = none, shipped_on: Date? = none }
 
 // The database refuses a date that would put the issues out of order.
 fn correct(staff: Staff, edit tx: Tx, number: Int, new: Correction) -> Issue {
-  day = if new.shipped_on is some(given) {
-    some(fields.day_so_far("shipped_on", given))
-  } else {
-    none
-  }
-
+  if new.shipped_on is some(day) { fields.must_not_be_future("shipped_on", day) }
   issue = find(staff, edit tx, number)
-  if day is not none and issue.shipped_on is none {
+  if new.shipped_on is not none and issue.shipped_on is none {
     fail error.conflict("That issue hasn't shipped.", code: "not_shipped")
   }
 
   corrected = Issue {
     number: issue.number,
     title: new.title else issue.title,
-    shipped_on: day else issue.shipped_on,
+    shipped_on: new.shipped_on else issue.shipped_on,
   }
 
   tx.save(access.issues(staff), issue, corrected)
@@ -87,7 +82,11 @@ fn ship(staff: Staff, edit tx: Tx, number: Int, shipment: Shipment) -> Issue {
     fail error.conflict("That issue has already shipped.", code: "already_shipped")
   }
 
-  shipped = Issue { ..copy issue, shipped_on: fields.day_so_far("shipped_on", shipment.shipped_on) }
+  shipped = Issue {
+    ..copy issue,
+    shipped_on: fields.past_day_or_today("shipped_on", shipment.shipped_on),
+  }
+
   tx.save(access.issues(staff), issue, shipped)
   shipped
 }

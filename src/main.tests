@@ -142,14 +142,14 @@ data Bill { issue: Int, price: Cash, billed: Int, due: Int, collected: Int = 0 }
 fn Bill.unpaid(self) -> Int { @price.cents_for(@due) }
 
 // `credit` is in hundredths of each currency.
-data Account { bills: List<Bill> = [], credit: Map<Text, Int>, credit_cents: Int = 0 }
+data Ledger { bills: List<Bill> = [], credit: Map<Text, Int>, credit_cents: Int = 0 }
 
 // Takes each payment in turn past every bill.
-fn Books.account(self, shop: Int) -> Account {
-  var account = Account { credit: Map.of_pairs([("USD", 0), ("LBP", 0)]) }
+fn Books.ledger(self, shop: Int) -> Ledger {
+  var ledger = Ledger { credit: Map.of_pairs([("USD", 0), ("LBP", 0)]) }
   for delivery in @deliveries.filter(other => other.shop == shop).sorted_by(other => other.issue) {
     billed = (delivery.copies - (delivery.returned else continue)) * delivery.price.hundredths()
-    account.bills.push(Bill { issue: delivery.issue, price: delivery.price, billed, due: billed })
+    ledger.bills.push(Bill { issue: delivery.issue, price: delivery.price, billed, due: billed })
   }
 
   for payment in @payments
@@ -158,7 +158,7 @@ fn Books.account(self, shop: Int) -> Account {
     is_in_dollars = payment.toward == "USD"
     amount = if is_in_dollars { payment.paid.cents() } else { payment.paid.hundredths() }
     var used = 0, cents_used = 0
-    for edit bill in account.bills {
+    for edit bill in ledger.bills {
       if bill.price.currency() != payment.toward { continue }
       part = min(bill.due, amount - used)
       bill.due -= part
@@ -168,16 +168,16 @@ fn Books.account(self, shop: Int) -> Account {
       cents_used = cents
     }
 
-    account.credit[payment.toward] += amount - used
-    account.credit_cents += payment.paid.cents() - cents_used
+    ledger.credit[payment.toward] += amount - used
+    ledger.credit_cents += payment.paid.cents() - cents_used
   }
 
-  account
+  ledger
 }
 
 // Returns what it has collected and has unpaid.
 fn Books.settled(self, delivery: Delivery) -> (Int, Int) {
-  bills = @account(delivery.shop).bills.filter(bill => bill.issue == delivery.issue)
+  bills = @ledger(delivery.shop).bills.filter(bill => bill.issue == delivery.issue)
   (bills.sum(bill => bill.collected), bills.sum(bill => bill.unpaid()))
 }
 
@@ -360,7 +360,7 @@ fn expect_figures(reply: Reply, prefix: Str, figures: [(Str, Int)]) {
   }
 }
 
-fn Books.expect_statement(self, reply: Reply, prefix: Str, issue: Int) {
+fn Books.expect_earnings(self, reply: Reply, prefix: Str, issue: Int) {
   delivered = @deliveries.filter(delivery => delivery.issue == issue)
   subscriptions = @subscriptions.sum(paid => paid.share(issue))
   (advertising, costs) = (@entered("advertisement", issue), @entered("cost", issue))
@@ -386,7 +386,7 @@ fn Books.expect_statement(self, reply: Reply, prefix: Str, issue: Int) {
 
 fn Books.expect_shops(self, issue: Int) {
   shown = publisher().get("/reports/profit/{issue}")
-  @expect_statement(shown, "", issue)
+  @expect_earnings(shown, "", issue)
   delivered = @deliveries.filter(delivery => delivery.issue == issue)
   expect shown.int_at("shops.size") == delivered.size
   for at, delivery in delivered.sorted_by(delivery => delivery.shop) {
@@ -408,27 +408,27 @@ fn Books.expect_standings(self) {
   shown = publisher().get("/reports/shops")
   expect shown.int_at("items.size") == @shop_ids.size
   for shop, id in @shop_ids {
-    account = @account(shop)
+    ledger = @ledger(shop)
     expect_figures(shown, "items.{shop}.", [
       ("shop_id", id),
       (
         "received",
         @payments.filter(payment => payment.shop == shop).sum(payment => payment.paid.cents()),
       ),
-      ("collected", account.bills.sum(bill => bill.collected)),
-      ("credit", account.credit_cents),
-      ("unpaid", account.bills.sum(bill => bill.unpaid())),
+      ("collected", ledger.bills.sum(bill => bill.collected)),
+      ("credit", ledger.credit_cents),
+      ("unpaid", ledger.bills.sum(bill => bill.unpaid())),
     ])
-    oldest = account.bills.first_where(bill => bill.due > 0).map(bill => "{bill.issue}")
+    oldest = ledger.bills.first_where(bill => bill.due > 0).map(bill => "{bill.issue}")
     expect shown.json_at("items.{shop}.oldest_due_issue") == (oldest else "null")
   }
 }
 
-fn Books.expect_account(self, shop: Int) {
+fn Books.expect_statement(self, shop: Int) {
   shown = publisher().get("/shops/{@shop_ids[shop]}/statement")
-  (account, expected) = (@account(shop), @expected(shop))
-  for currency, credit in account.credit {
-    due = account.bills.filter(bill => bill.price.currency() == currency).sum(bill => bill.due)
+  (ledger, expected) = (@ledger(shop), @expected(shop))
+  for currency, credit in ledger.credit {
+    due = ledger.bills.filter(bill => bill.price.currency() == currency).sum(bill => bill.due)
     coming = expected.filter(line => line.delivery.price.currency() == currency)
     expect_figures(shown, "", [
       ("due.{currency}", due),
@@ -437,8 +437,8 @@ fn Books.expect_account(self, shop: Int) {
     ])
   }
 
-  expect shown.int_at("bills.size") == account.bills.size
-  for at, bill in account.bills {
+  expect shown.int_at("bills.size") == ledger.bills.size
+  for at, bill in ledger.bills {
     expect shown.text_at("bills.{at}.currency") == bill.price.currency()
     expect_figures(shown, "bills.{at}.", [
       ("issue", bill.issue),
@@ -562,9 +562,9 @@ fn Books.expect_renewals(self) {
 
 fn Books.expect_reports(self) {
   profits = publisher().get("/reports/profit")
-  for issue in 1..=issue_count { @expect_statement(profits, "items.{issue - 1}.", issue) }
+  for issue in 1..=issue_count { @expect_earnings(profits, "items.{issue - 1}.", issue) }
   for at, date in @shipping_dates { expect profits.text_at("items.{at}.shipped_on") == date }
-  for shop in 0..@shop_ids.size { @expect_account(shop) }
+  for shop in 0..@shop_ids.size { @expect_statement(shop) }
   @expect_standings()
   @expect_owed()
   @expect_renewals()
@@ -678,7 +678,7 @@ test "a magazine that shops owe agrees with a plain model after each step" (acti
   play(magazine_with_debts(), actions)
 }
 
-test "shops' accounts agree with the model after each change that moves money between issues" {
+test "shops' bills agree with the model after each change that moves money between issues" {
   set_time_limit(5m)
   play(magazine_with_debts(), [
     :pay(0, :pounds(7_000, 71_000), 2),

@@ -46,8 +46,8 @@ fn NewPayment.currency_settled(self) -> Currency {
 }
 
 fn add_payment(staff: Staff, edit tx: Tx, new: NewPayment) -> Created<Payment> {
-  usd = fields.value("paid", new.paid)
-  paid_on = fields.day_so_far("paid_on", new.paid_on)
+  usd = fields.value_in_dollars("paid", new.paid)
+  paid_on = fields.past_day_or_today("paid_on", new.paid_on)
   toward = new.currency_settled()
   _ = error.found(tx.one<Int>("select id from {access.shops(staff)} where id = {new.shop_id}"))
 

@@ -9,7 +9,7 @@ import server/row
 import server/verbs { Verbs }
 import ./access { Publisher, Staff, User }
 import ./billing
-import ./earning { Payments, Sale, Statement }
+import ./earning { Earnings, IssueSums, Sale }
 import ./fields { Paging }
 import ./history { Histories, read_histories }
 import ./issues { Issue }
@@ -22,7 +22,7 @@ pub fn add_routes(edit router: http.Router<User>) {
   router.query("GET /reports/profit/:number", show_issue)
 }
 
-data IssueProfit is Json { issue: Flat<Issue>, statement: Flat<Statement> }
+data IssueProfit is Json { issue: Flat<Issue>, earnings: Flat<Earnings> }
 data WithShops is Json { profit: Flat<IssueProfit>, shops: List<Sale> }
 
 fn list_issues(publisher: Publisher, edit tx: Tx, paging: Paging) -> Page<IssueProfit> {
@@ -54,7 +54,7 @@ fn work_out(
   bills: Bills,
 ) -> WithShops {
   number = issue.number
-  paid = row.required(tx.one<Payments>("""
+  paid = row.required(tx.one<IssueSums>("""
     select
       (select coalesce(sum(usd), 0) from {access.shares(staff)} where issue = {number}) as subscriptions,
       coalesce(sum(usd) filter (where kind = 'advertisement'), 0) as advertising,
@@ -69,8 +69,8 @@ fn work_out(
   shops = deliveries.map(
     delivered => delivered.sale(histories, bills.get((delivered.shop_id, number.value)))
   )
-  statement = earning.statement(issue.shipped_on is not none, paid, shops)
-  WithShops { profit: Flat(IssueProfit { issue: Flat(issue), statement: Flat(statement) }), shops }
+  earnings = earning.for_issue(issue.shipped_on is not none, paid, shops)
+  WithShops { profit: Flat(IssueProfit { issue: Flat(issue), earnings: Flat(earnings) }), shops }
 }
 
 fn Delivered.sale(self, histories: Histories, bill: Settled?) -> Sale {
@@ -153,8 +153,8 @@ fn read_bills(staff: Staff, edit tx: Tx, wanted: [Issue]) -> Bills {
     """)
   payments = access.payments(staff).read_only()
   for batch in shop_ids.chunks(shops_at_once) {
-    for at, account in billing.read_accounts(edit tx, batch, deliveries, payments) {
-      for bill in account.bills() {
+    for at, ledgers in billing.read_ledgers(edit tx, batch, deliveries, payments) {
+      for bill in ledgers.bills() {
         if bill.issue >= first { bills[(batch[at], bill.issue)] = bill }
       }
     }

@@ -27,13 +27,14 @@ pub data Ledger { bills: List<Settled>, credit: i128, credit_usd: Usd }
 // In hundredths, like `credit`.
 pub fn Ledger.due(self) -> i128 { @bills.sum(bill => i128(bill.due.units)) }
 
-pub data Account { dollars: Ledger, pounds: Ledger }
+// All of one shop's bills and credit.
+pub data Ledgers { dollars: Ledger, pounds: Ledger }
 
 // Those in dollars come first.
-pub fn Account.bills(self) -> List<Settled> { @dollars.bills + @pounds.bills }
+pub fn Ledgers.bills(self) -> List<Settled> { @dollars.bills + @pounds.bills }
 
 // Settles one shop. Its bills have to be in order of issue, and its payments of date and then id.
-pub fn account(bills: [Bill], payments: [Payment]) -> Account {
+pub fn settle_shop(bills: [Bill], payments: [Payment]) -> Ledgers {
   // Each currency is settled separately.
   claim settles(
     result.dollars,
@@ -49,7 +50,7 @@ pub fn account(bills: [Bill], payments: [Payment]) -> Account {
   // What the shop has paid is what its bills have collected, plus its credit.
   claim payments.sum(payment => payment.usd.units) == held(result.dollars) + held(result.pounds)
 
-  Account {
+  Ledgers {
     dollars: settle(
       bills.filter(bill => bill.price.currency == :usd),
       payments.filter(payment => payment.toward == :usd),

@@ -50,8 +50,8 @@ data NewSubscription is Json {
 data NewShare is Row { subscription_id: Int, issue: Int, usd: Usd }
 
 fn subscribe(staff: Staff, edit tx: Tx, new: NewSubscription) -> Created<Progress> {
-  usd = fields.value("paid", new.paid)
-  paid_on = fields.day_so_far("paid_on", new.paid_on)
+  usd = fields.value_in_dollars("paid", new.paid)
+  paid_on = fields.past_day_or_today("paid_on", new.paid_on)
   readers.must_exist(staff, edit tx, new.reader_id)
   first_issue = starting_issue(staff, edit tx, new)
 

@@ -79,7 +79,7 @@ def check_many_shops():
         assert paid.items() <= {line["shop_id"]: line["collected"] for line in lines}.items()
 
 
-def check_largest_account():
+def check_largest_bills():
     """A shop has the largest bill for every issue, and clerks enter the largest payments at once."""
     shop = call("POST", "/accounts", {"name": "ن" * 200, "role": "shop"})["id"]
     for issue in range(1, SHIPPED + 1):
@@ -155,7 +155,7 @@ def main():
     assert sum(issue["profit"] for issue in issues) == owed["earned"] + newsstand + 10**7
     assert 0 < renewals["renewed"] < renewals["due"]
     check_many_shops()
-    check_largest_account()
+    check_largest_bills()
     check_largest_forecast()
     check_bulk_reader()
 
