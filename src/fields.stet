@@ -34,6 +34,12 @@ pub fn past_day_or_today(field: Str, given: Date?) -> Date {
   day
 }
 
+// Postgres has no year 0. This fails with the 400 that it would give, for a route that has to make
+// that refusal before it saves anything.
+pub fn must_be_storable(day: Date) {
+  if day.year == 0 { fail error.bad_request("a value is invalid") }
+}
+
 const over_limit: Literal = "must come to at most 10,000,000 dollars"
 
 // Fails with 400 if the money is worth too much for the books.

@@ -28,6 +28,19 @@ pub fn find(staff: Staff, edit tx: Tx, number: Int) -> Issue {
   error.found(tx.find<Issue>(access.issues(staff), number))
 }
 
+// The issue that the books begin at, and the latest that has shipped.
+pub data SoFar is Row { first: Int, last_shipped: Int? }
+
+// Returns none if no issue has been added.
+pub fn read_so_far(staff: Staff, edit tx: Tx) -> SoFar? {
+  issues = access.issues(staff)
+  tx.one<SoFar>("""
+    select number as first,
+      (select max(number) from {issues} where shipped_on is not null) as last_shipped
+    from {issues} order by number limit 1
+    """)
+}
+
 data NewIssue is Json { number: IssueNumber? = none, title: Name }
 
 // The first issue may have any number, since the magazine is older than these books.

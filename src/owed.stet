@@ -9,6 +9,7 @@ import server/verbs { Verbs }
 import ./access { Publisher, User }
 import ./earning { Balance, Promise }
 import ./fields { Paging }
+import ./issues
 import ./money { Usd }
 
 pub fn add_routes(edit router: http.Router<User>) {
@@ -62,11 +63,8 @@ fn list_readers(publisher: Publisher, edit tx: Tx, paging: Paging) -> Page<OwedR
   subscriptions = access.subscriptions(staff).where("not is_void")
 
   // Issues ship in order, so a copy is owed if it's of this one or a later one.
-  first_owed = row.required(
-    tx.one<Int>(
-      "select coalesce(max(number) + 1, 0) from {access.issues(staff)} where shipped_on is not null"
-    )
-  )
+  last_shipped = issues.read_so_far(staff, edit tx)?.last_shipped
+  first_owed = if last_shipped is some(number) { number + 1 } else { 0 }
   waiting: sql.Rows<Waiting> = """
     select id as reader_id from {readers}
     where (select max(last_issue) from {subscriptions} where reader_id = reader.id) >= {first_owed}

@@ -12,8 +12,10 @@ import server/verbs { Verbs }
 import ./access { Staff, User }
 import ./earning { Balance, Promise, Term }
 import ./fields { IssueNumber, Paging }
+import ./issues
 import ./money { Money, NewMoney, Usd }
 import ./readers
+import ./starts { Gap, Run }
 
 pub fn add_routes(edit router: http.Router<User>) {
   router.change("POST /subscriptions", subscribe)
@@ -53,7 +55,17 @@ fn subscribe(staff: Staff, edit tx: Tx, new: NewSubscription) -> Created<Progres
   usd = fields.value_in_dollars("paid", new.paid)
   paid_on = fields.past_day_or_today("paid_on", new.paid_on)
   readers.must_exist(staff, edit tx, new.reader_id)
-  first_issue = starting_issue(staff, edit tx, new)
+  so_far = issues.read_so_far(staff, edit tx)
+    else fail error.conflict("Add the first issue first.", code: "no_issues")
+
+  // An earlier issue will never ship, so its share would be owed forever.
+  if new.first_issue is some(chosen) and chosen < so_far.first {
+    fail error.conflict("The books begin at issue {so_far.first}.", code: "before_books")
+  }
+
+  // Every other refusal comes before the one for a gap, so this can't be left to the insert.
+  fields.must_be_storable(paid_on)
+  first_issue = new.first_issue else find_usual_start(staff, edit tx, new.reader_id, so_far)
 
   id = row.required(tx.execute_one<Int>("""
     insert into {access.subscriptions(staff)}
@@ -72,95 +84,19 @@ fn subscribe(staff: Staff, edit tx: Tx, new: NewSubscription) -> Created<Progres
   Created(show(staff, edit tx, id))
 }
 
-data IssuesSoFar is Row { first: Int?, last_shipped: Int? }
-
-// Unless staff choose, that's the next issue to ship, or the one after those that the reader has
-// already paid for. If they lack one before that, either could be meant, so staff have to choose.
-fn starting_issue(staff: Staff, edit tx: Tx, new: NewSubscription) -> Int {
-  so_far = row.required(tx.one<IssuesSoFar>("""
-    select min(number) as first, max(number) filter (where shipped_on is not null) as last_shipped
-    from {access.issues(staff)}
-    """))
-  first = so_far.first else fail error.conflict("Add the first issue first.", code: "no_issues")
-
-  if new.first_issue is some(chosen) {
-    // An earlier issue will never ship, so its share would be owed forever.
-    if chosen < first {
-      fail error.conflict("The books begin at issue {first}.", code: "before_books")
-    }
-
-    return chosen
-  }
-
+// Fails with 409 if the reader lacks an issue before their last.
+fn find_usual_start(staff: Staff, edit tx: Tx, reader_id: Int, so_far: issues.SoFar) -> Int {
   held = tx.all<Run>("""
     select distinct first_issue, last_issue from {access.subscriptions(staff)}
-    where reader_id = {new.reader_id} and not is_void
-      and last_issue > {so_far.last_shipped else first - 1}
+    where reader_id = {reader_id} and not is_void
+      and last_issue > {so_far.last_shipped else so_far.first - 1}
     """)
-  usual_start(first, so_far.last_shipped, held) catch Gap { issue } {
-    // Every other refusal comes first, and the database has one of its own, for the year 0.
-    if new.paid_on is some(day) { _ = tx.one<Date>("select {day}::date") }
+  starts.usual_start(so_far.first, so_far.last_shipped, held) catch Gap { issue } {
     fail error.conflict(
       "The reader lacks issue {issue} but has a later one, so give a first_issue.",
       code: "first_issue_needed",
     )
   }
-}
-
-// The issues that one subscription promises.
-data Run is Row { first_issue: Int, last_issue: Int } where first_issue <= last_issue
-
-spec fn is_promised(held: [Run], issue: Int) -> Bool {
-  any run in held { run.first_issue <= issue <= run.last_issue }
-}
-
-spec fn has_shipped(last_shipped: Int?, issue: Int) -> Bool {
-  last_shipped is some(last) and issue <= last
-}
-
-spec fn lacks_none_before(first_in_books: Int, last_shipped: Int?, held: [Run], end: Int) -> Bool {
-  every issue in first_in_books..end {
-    has_shipped(last_shipped, issue) or is_promised(held, issue)
-  }
-}
-
-// The reader lacks this issue, but has a later one.
-data Gap { issue: Int }
-
-// `held` has each of the reader's subscriptions that hasn't ended, in any order.
-fn usual_start(first_in_books: Int, last_shipped: Int?, held: [Run]) -> Int {
-  require if last_shipped is some(last) { last >= first_in_books }
-
-  // The reader isn't sold an issue that will never ship, has shipped, or is already theirs.
-  claim if succeeds {
-    result >= first_in_books and not has_shipped(last_shipped, result)
-  }
-
-  claim if succeeds {
-    every run in held { result > run.last_issue }
-  }
-
-  // They don't miss an issue while they wait for it to start.
-  claim if succeeds {
-    lacks_none_before(first_in_books, last_shipped, held, result)
-  }
-
-  // It only fails for a gap that's still to ship, and names the earliest.
-  claim if fails Gap { issue } {
-    issue >= first_in_books
-      and not has_shipped(last_shipped, issue)
-      and not is_promised(held, issue)
-      and (any run in held { run.last_issue > issue })
-      and lacks_none_before(first_in_books, last_shipped, held, issue)
-  }
-
-  var start = if last_shipped is some(last) { last + 1 } else { first_in_books }
-  for run in held.sorted_by(run => run.first_issue) {
-    if run.first_issue > start { fail Gap { issue: start } }
-    start = max(start, run.last_issue + 1)
-  }
-
-  start
 }
 
 fn show(staff: Staff, edit tx: Tx, id: Int) -> Progress {
