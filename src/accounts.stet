@@ -26,6 +26,11 @@ pub fn add_token_route(edit router: http.Router<User>) {
 data NewAccount is Json { name: Name, role: Role }
 data Account is Json, Row { id: Id<Accounts>, name: Text, role: Role }
 
+// Fails with 404 if the id isn't that of one of these shops.
+pub fn shop_must_exist(edit tx: Tx, shops: sql.Rows<Accounts>, id: Int) {
+  _ = error.found(tx.one<Int>("select id from {shops} where id = {id}"))
+}
+
 fn add_account(publisher: Publisher, edit tx: Tx, new: NewAccount) -> Created<Account> {
   Created(row.required(tx.execute_one<Account>("""
     insert into {access.accounts(publisher)} (name, role) values ({new.name}, {new.role})

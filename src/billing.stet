@@ -1,12 +1,12 @@
 // Who owes what. Shops are settled afresh from the rows each time, so nothing that's stored can
 // fall behind a void, a changed price or a withdrawn report.
-import error
 import json { Json }
 import sql { Row }
 import server/db { Page, Tx }
 import server/http
 import server/verbs { Verbs }
 import ./access { Deliveries, Payments, Publisher, ShopOrStaff, User }
+import ./accounts
 import ./fields { Paging }
 import ./forecast { Expected, Unreported }
 import ./history { read_histories }
@@ -62,7 +62,7 @@ data Statement is Json {
 }
 
 fn show_statement(user: ShopOrStaff, edit tx: Tx, id: Int) -> Statement {
-  _ = error.found(tx.one<Int>("select id from {access.reachable_shops(user)} where id = {id}"))
+  accounts.shop_must_exist(edit tx, access.reachable_shops(user), id)
   deliveries = access.reachable_deliveries(user).read_only()
   ledgers = read_ledgers(edit tx, [id], deliveries, access.reachable_payments(user))[0]
   expected = read_expected(user, edit tx, id)

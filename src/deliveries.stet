@@ -7,6 +7,7 @@ import server/http { Created }
 import server/row
 import server/verbs { Verbs }
 import ./access { ShopOrStaff, Staff, User }
+import ./accounts
 import ./fields { Paging }
 import ./issues
 import ./money { Copies, Money, NewMoney }
@@ -41,7 +42,7 @@ data NewDelivery is Json { shop_id: Int, issue: Int, copies: Sent, price: NewMon
 fn deliver(staff: Staff, edit tx: Tx, new: NewDelivery) -> Created<Delivery> {
   fields.must_be_within_limit("price", new.price, new.copies)
   _ = issues.find(staff, edit tx, new.issue)
-  _ = error.found(tx.one<Int>("select id from {access.shops(staff)} where id = {new.shop_id}"))
+  accounts.shop_must_exist(edit tx, access.shops(staff), new.shop_id)
 
   Created(
     tx.execute_one<Delivery>("""

@@ -8,6 +8,7 @@ import server/http { Created }
 import server/row
 import server/verbs { Verbs }
 import ./access { ShopOrStaff, Staff, User }
+import ./accounts
 import ./fields { Paging }
 import ./money { Currency, Money, NewMoney, Usd }
 
@@ -49,7 +50,7 @@ fn add_payment(staff: Staff, edit tx: Tx, new: NewPayment) -> Created<Payment> {
   usd = fields.value_in_dollars("paid", new.paid)
   paid_on = fields.past_day_or_today("paid_on", new.paid_on)
   toward = new.currency_settled()
-  _ = error.found(tx.one<Int>("select id from {access.shops(staff)} where id = {new.shop_id}"))
+  accounts.shop_must_exist(edit tx, access.shops(staff), new.shop_id)
 
   Created(row.required(tx.execute_one<Payment>("""
     insert into {access.payments(staff)} (shop_id, amount, currency, rate, paid_on, toward, usd)
