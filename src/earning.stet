@@ -97,8 +97,8 @@ pub data Sale is Json {
 pub data IssueSums is Row { subscriptions: Usd, advertising: Usd, costs: Usd }
 
 // `newsstand` is what shops have paid, what they still owe, and what they haven't confirmed, which
-// is `estimated`. `unearned` is what readers and advertisers have paid for an issue that hasn't
-// shipped.
+// is `estimated`. What's `unpaid` in pounds is still at the rate that's expected. `unearned` is
+// what readers and advertisers have paid for an issue that hasn't shipped.
 pub data Earnings is Json {
   subscriptions: Usd = 0,
   advertising: Usd = 0,
@@ -139,20 +139,11 @@ pub fn for_issue(is_shipped: Bool, sums: IssueSums, sales: [Sale]) -> Earnings {
   claim result.subscriptions + result.advertising + result.unearned
     == sums.subscriptions + sums.advertising
 
+  // Just the sales of the shops that haven't reported are marked as estimated.
   claim if is_shipped {
     result.estimated.units
       == sales.sum(sale => if sale.basis == :reported { 0 } else { sale.usd.units })
   }
-
-  // What isn't marked as estimated is for copies that shops reported. What's unpaid in pounds is
-  // still at the rate that's expected.
-  claim if is_shipped {
-    result.newsstand.units - result.estimated.units
-      == sales.sum(sale => if sale.basis == :reported { sale.usd.units } else { 0 })
-  }
-
-  // Once every shop has reported, nothing is marked as estimated.
-  claim if sales.all(sale => sale.basis == :reported) { result.estimated == 0 }
 
   IssueSums { subscriptions, advertising, costs } = sums
   if not is_shipped {

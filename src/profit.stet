@@ -26,51 +26,62 @@ data IssueProfit is Json { issue: Flat<Issue>, earnings: Flat<Earnings> }
 data WithShops is Json { profit: Flat<IssueProfit>, shops: List<Sale> }
 
 fn list_issues(publisher: Publisher, edit tx: Tx, paging: Paging) -> Page<IssueProfit> {
-  page = tx.page<Issue>(access.issues(publisher.staff), "number", paging.page())
-  histories = read_histories(edit tx, access.deliveries(publisher.staff).read_only())
-  bills = read_bills(publisher.staff, edit tx, page.items)
+  staff = publisher.staff
+  page = tx.page<Issue>(access.issues(staff), "number", paging.page())
+  trade = read_shop_trade(staff, edit tx, page.items)
   var items = List<IssueProfit>()
   for issue in page.items {
-    items.push(work_out(publisher.staff, edit tx, issue, histories, bills).profit.value)
+    sales = read_sales(staff, edit tx, issue, trade)
+    items.push(read_profit(staff, edit tx, issue, sales))
   }
 
   Page { items, next: page.next }
 }
 
 fn show_issue(publisher: Publisher, edit tx: Tx, number: Int) -> WithShops {
-  issue = issues.find(publisher.staff, edit tx, number)
-  histories = read_histories(edit tx, access.deliveries(publisher.staff).read_only())
-  bills = read_bills(publisher.staff, edit tx, [copy issue])
-  work_out(publisher.staff, edit tx, issue, histories, bills)
+  staff = publisher.staff
+  issue = issues.find(staff, edit tx, number)
+  trade = read_shop_trade(staff, edit tx, [copy issue])
+  sales = read_sales(staff, edit tx, issue, trade)
+  WithShops { profit: Flat(read_profit(staff, edit tx, issue, sales)), shops: sales }
 }
 
-data Delivered is Row { shop_id: Int, copies: Copies, price: Money, returned: Copies? }
-
-fn work_out(
-  staff: Staff,
-  edit tx: Tx,
-  issue: Issue,
-  histories: Histories,
-  bills: Bills,
-) -> WithShops {
+// Adds the issue's subscriptions, advertising and costs to what the shops sold of it.
+fn read_profit(staff: Staff, edit tx: Tx, issue: Issue, sales: [Sale]) -> IssueProfit {
   number = issue.number
-  paid = row.required(tx.one<IssueSums>("""
+  sums = row.required(tx.one<IssueSums>("""
     select
       (select coalesce(sum(usd), 0) from {access.shares(staff)} where issue = {number}) as subscriptions,
       coalesce(sum(usd) filter (where kind = 'advertisement'), 0) as advertising,
       coalesce(sum(usd) filter (where kind = 'cost'), 0) as costs
     from {access.entries(staff)} where issue = {number} and not is_void
     """))
+  earnings = earning.for_issue(issue.shipped_on is not none, sums, sales)
+  IssueProfit { issue: Flat(issue), earnings: Flat(earnings) }
+}
+
+// ## What the shops sold
+
+// A delivery is valued by its bill if the shop has reported, and by a history if it hasn't.
+data ShopTrade { histories: Histories, bills: Bills }
+
+// Reads what's needed to value the deliveries of these issues.
+fn read_shop_trade(staff: Staff, edit tx: Tx, wanted: [Issue]) -> ShopTrade {
+  histories = read_histories(edit tx, access.deliveries(staff).read_only())
+  ShopTrade { histories, bills: read_bills(staff, edit tx, wanted) }
+}
+
+data Delivered is Row { shop_id: Int, copies: Copies, price: Money, returned: Copies? }
+
+// Returns a sale for each of the issue's deliveries, in order of shop.
+fn read_sales(staff: Staff, edit tx: Tx, issue: Issue, trade: ShopTrade) -> List<Sale> {
   deliveries = tx.all<Delivered>("""
     select shop_id, copies, amount, currency, rate, returned
-    from {access.deliveries(staff)} where issue = {number} order by shop_id
+    from {access.deliveries(staff)} where issue = {issue.number} order by shop_id
     """)
-
-  shops = deliveries.map(
-    delivered => delivered.sale(histories, bills.get((delivered.shop_id, number.value)))
-  )
-  earnings = earning.for_issue(issue.shipped_on is not none, paid, shops)
-  WithShops { profit: Flat(IssueProfit { issue: Flat(issue), earnings: Flat(earnings) }), shops }
+  deliveries.map(delivered => {
+    delivered.sale(trade.histories, trade.bills.get((delivered.shop_id, issue.number.value)))
+  })
 }
 
 fn Delivered.sale(self, histories: Histories, bill: Settled?) -> Sale {
