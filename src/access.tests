@@ -75,16 +75,17 @@ fn set_up_shop(name: Str) -> Customer {
   }
 }
 
-// This finds each route by itself, including any that's added later.
+// This finds each route by itself, including any that's added later. It can't tell whose a
+// statement is, since a statement has no names. Those are kept apart by "nothing that a shop is
+// sent depends on another shop's trade" in this file, and "a shop reads its own statement" in
+// billing.tests.
 test "each route keeps shops apart, and keeps the reports for the publisher" {
   set_time_limit(5m)
   access_test.run(with_magazine, set_up_shop, read_rows: test_db.rows)
 }
 
-// The test above can't tell whose a statement is, since it has no names. The last test here, and
-// billing.tests, keep statements apart.
-
-// The first test can't watch the rows around these two, since each request only works once.
+// `access_test.run` can't watch the rows around adding or shipping an issue, since each of those
+// requests only works once.
 test "only staff add or ship issues, and anyone else's try changes nothing" {
   (path, body, status) =
     each(("/issues", `{"title":"Spring"}`, 201), ("/issues/1/shipment", `{}`, 200))

@@ -181,19 +181,6 @@ test "books from before payments were recorded open with every bill unpaid" {
   })
 }
 
-test "a payment that's sent twice gives its credit once, and none when it's void" {
-  with_shops(shipped: 3, (a, _) => {
-    keyed = publisher().with_header("idempotency-key", "receipt-1")
-    for _ in 0..2 {
-      _ = keyed.post("/payments", scene.payment_json(a.id, dollars("10")))
-    }
-
-    expect statement_of(a).json_at("credit.USD") == "10.00"
-    _ = publisher().post("/payments/1/void", "")
-    expect statement_of(a).json_at("credit.USD") == "0.00"
-  })
-}
-
 test "a shop reads its own statement, and another's is like one that doesn't exist" {
   with_shops(shipped: 3, (a, b) => {
     trade_in_both_currencies(a)

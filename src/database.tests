@@ -4,7 +4,7 @@ import sql
 import server/scenarios
 import server/test_db
 import ./money
-import ./scene { dollars, pounds, with_server }
+import ./scene { dollars, pounds, publisher, with_server }
 
 with scenarios, Keys, keys.KeyChecks = scene.fake_keys()
 
@@ -65,11 +65,14 @@ test "a subscription has one share for each of its issues, and no other" {
 
 test "no cent of a subscription is lost or made up" {
   with_books(() => {
+    before = publisher().get("/subscriptions/1").body
     outcomes = [
       outcome("update share set usd = usd - 0.01 where subscription_id = 1 and issue = 1"),
       outcome("update share set usd = 0.01 where subscription_id = 2 and issue = 1"),
+      outcome("delete from share where subscription_id = 1 and issue = 3"),
     ]
     for refusal in outcomes { expect refusal.contains("shares_add_up") }
+    expect publisher().get("/subscriptions/1").body == before
   })
 }
 
@@ -80,6 +83,10 @@ test "a payment's value agrees with its amount and rate, and none of them change
       .contains("receipt_is_final")
     expect outcome("update subscription set rate = rate + 1 where id = 1")
       .contains("receipt_is_final")
+    expect outcome("update subscription set amount = amount * 2, rate = rate * 2 where id = 1")
+      .contains("receipt_is_final")
+    expect outcome("update subscription set rate = rate where id = 1") == "saved"
+    expect outcome("update entry set rate = rate * 2, usd = usd / 2").contains("entry_is_final")
     expect outcome("update entry set amount = amount + 1").contains("entry_is_final")
     expect outcome("update entry set rate = rate + 1").contains("entry_is_final")
     expect outcome("""

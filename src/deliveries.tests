@@ -124,19 +124,6 @@ test "deliveries are listed by issue and by shop" {
   })
 }
 
-test "a shop can't fill the database by repeating its report under new idempotency keys" {
-  set_time_limit(5m)
-  with_server(() => {
-    (shop, id) = shop_with_copies()
-    ship(1)
-    for key in 0..1000 {
-      _ = scene.report(shop.client.with_header("idempotency-key", "{key}"), id, 30, 10)
-    }
-
-    expect test_db.rows("select 1 from acted_once").size <= 500
-  })
-}
-
 // This counts the library's tables too, and any that are added later.
 fn rows_in_database() -> Int {
   counts = test_db.rows("""
@@ -160,7 +147,7 @@ test "a shop can catch up on 240 issues at once, but can't store over 500 rows i
     others_id = scene.deliver(other.id, 1, 40, dollars("5")).int_at("id")
     before = rows_in_database()
     var statuses = List<Int>()
-    for round in 1..=3 {
+    for round in 1..=5 {
       client = scene.with_new_token("Antoine", shop.id)
       for id in ids {
         keyed = client.with_header("idempotency-key", "{round}-{id}")
@@ -171,7 +158,7 @@ test "a shop can catch up on 240 issues at once, but can't store over 500 rows i
     }
 
     expect 0 < rows_in_database() - before <= 500
-    expect statuses == List.filled(500, 200) + List.filled(220, 429)
+    expect statuses == List.filled(500, 200) + List.filled(700, 429)
 
     // Nobody else is held up, and nor is the shop for long.
     expect scene.report(other.client, others_id, 30, 10).status() == 200

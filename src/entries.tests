@@ -1,6 +1,5 @@
 import keys
 import server/scenarios { Reply }
-import server/test_db
 import ./scene { add_issues, dollars, enter, pounds, publisher, with_server }
 
 with scenarios, Keys, keys.KeyChecks = scene.fake_keys()
@@ -28,26 +27,13 @@ test "an entry needs an issue, a kind and an amount that isn't negative" {
   })
 }
 
-test "an entry can be voided, but its rate can't be changed" {
+test "an entry can be voided, and stays listed" {
   with_server(() => {
     add_issues(1, 1)
     id = enter("cost", 1, pounds("90000", "90000")).int_at("id")
-    with db.Pool = db.new_pool(), db.Db = test_db.of_scene() {
-      expect db.execute("update entry set rate = rate * 2, usd = usd / 2") fails _
-    }
-
     expect publisher().post("/entries/{id}/void", "").status() == 204
     expect publisher().post("/entries/99/void", "").status() == 404
     expect publisher().get("/entries").json_at("items.0.is_void") == "true"
-  })
-}
-
-test "a day that the database can't hold is refused, and isn't a server error" {
-  with_server(() => {
-    add_issues(1, 1)
-    entry = json.object().text("kind", "cost").int("issue", 1).text("description", "Paper")
-    body = entry.raw("paid", dollars("5")).text("paid_on", "0000-01-01").finish()
-    expect publisher().post("/entries", body).status() == 400
   })
 }
 
@@ -65,15 +51,9 @@ test "an entry keeps the day it was paid, which can't be in the future" {
   })
 }
 
-test "an advertisement whose rate was typed as 89.500 is refused" {
+test "a day that the database can't hold is refused, and isn't a server error" {
   with_server(() => {
     add_issues(1, 1)
-    refusal = enter("advertisement", 1, pounds("8950000", "89.500"))
-    expect refusal.status() == 400 and refusal.text_at("field") == "paid.rate"
-    expect publisher().get("/entries").int_at("items.size") == 0
-    for (rate, usd) in [("1000", "8950.00"), ("89500", "100.00")] {
-      entered = enter("advertisement", 1, pounds("8950000", rate))
-      expect entered.status() == 201 and entered.json_at("usd") == usd
-    }
+    expect enter_on("0000-01-01").status() == 400
   })
 }

@@ -1,4 +1,5 @@
-// Expected sales, as the ticket that added them describes. Deliveries and payments are shop A's.
+// The sales that a shop's statement expects of deliveries that it hasn't reported on. Deliveries
+// and payments are shop A's, unless a test says otherwise.
 import keys
 import tasks
 import server/scenarios { Reply }

@@ -50,15 +50,11 @@ test "a payment is refused for its value, then its date, then its currency, and 
   })
 }
 
-test "a payment that's sent twice is listed once, and stays listed when it's voided" {
+test "a payment stays listed when it's voided, even twice" {
   with_server(() => {
     shop = add_account("Antoine", "shop").id
     staff = scene.add_staff()
-    keyed = staff.with_header("idempotency-key", "receipt-1")
-    for _ in 0..2 {
-      expect keyed.post("/payments", payment_json(shop, dollars("10"))).int_at("id") == 1
-    }
-
+    expect pay(shop, dollars("10")).int_at("id") == 1
     for _ in 0..2 { expect staff.post("/payments/1/void", "").status() == 204 }
     listed = staff.get("/payments?shop_id={shop}")
     expect listed.int_at("items.size") == 1 and listed.json_at("items.0.is_void") == "true"

@@ -7,6 +7,21 @@ import ./writes { stored_rows }
 
 with scenarios, Keys, keys.KeyChecks = scene.fake_keys()
 
+test "an advertisement whose rate was typed as 89.500 is refused" {
+  with_server(() => {
+    scene.add_issues(1, 1)
+    scene.expect_bad_field(
+      scene.enter("advertisement", 1, pounds("8950000", "89.500")),
+      "paid.rate",
+    )
+    expect publisher().get("/entries").int_at("items.size") == 0
+    for (rate, usd) in [("1000", "8950.00"), ("89500", "100.00")] {
+      entered = scene.enter("advertisement", 1, pounds("8950000", rate))
+      expect entered.status() == 201 and entered.json_at("usd") == usd
+    }
+  })
+}
+
 // Sends this money to each route that takes any. Returns each reply, and the field that held it.
 fn send_everywhere(money: Str) -> List<(Reply, Text)> {
   [

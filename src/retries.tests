@@ -53,6 +53,35 @@ test "a shop's payment is entered once, whatever fails the first time" {
   })
 }
 
+test "a subscription is entered once, even if the first reply is lost" {
+  set_time_limit(5m)
+  with_server(() => {
+    scene.add_issues(1, 1)
+    body = scene.subscription_json(scene.add_reader("Nour"), 3, dollars("100"))
+    client = publisher().with_header("idempotency-key", "receipt-1")
+    _ = simulate(only: [:lost_reply], () => client.post("/subscriptions", body))
+    expect client.post("/subscriptions", body).status() == 201
+    expect publisher().get("/subscriptions").int_at("items.size") == 1
+  })
+}
+
+test "a shop's payment that's sent twice is listed and credited once, and one void takes it off" {
+  with_server(() => {
+    shop = scene.add_account("Antoine", "shop").id
+    staff = scene.add_staff()
+    keyed = staff.with_header("idempotency-key", "receipt-1")
+    for _ in 0..2 {
+      expect keyed.post("/payments", scene.payment_json(shop, dollars("10"))).int_at("id") == 1
+    }
+
+    statement = "/shops/{shop}/statement"
+    expect staff.get(statement).json_at("credit.USD") == "10.00"
+    expect staff.post("/payments/1/void", "").status() == 204
+    expect staff.get(statement).json_at("credit.USD") == "0.00"
+    expect staff.get("/payments?shop_id={shop}").int_at("items.size") == 1
+  })
+}
+
 test "a payment and its retries that arrive together are counted once" {
   set_time_limit(5m)
   (path, body) = each(

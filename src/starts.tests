@@ -1,4 +1,5 @@
-// A subscription whose start staff didn't choose never leaps over an issue that the reader lacks.
+// Where a subscription starts if staff don't choose. It never leaps over an issue that the reader
+// lacks.
 import json
 import keys
 import tasks
@@ -21,6 +22,30 @@ fn owed() -> List<Text> {
 
 fn void(id: Int) {
   expect publisher().post("/subscriptions/{id}/void", "").status() == 204
+}
+
+test "a subscription starts at the next issue to ship, or after the reader's last" {
+  with_server(() => {
+    add_issues(1, 4)
+    (nour, karim) = (add_reader("Nour"), add_reader("Karim"))
+    expect subscribe(nour, 1, dollars("10")).int_at("first_issue") == 1
+    ship(1)
+    ship(2)
+    expect subscribe(karim, 6, dollars("60")).int_at("first_issue") == 3
+    expect subscribe(karim, 6, dollars("60")).int_at("first_issue") == 9
+    expect subscribe(nour, 1, dollars("10")).int_at("first_issue") == 3
+    expect publisher().get("/subscriptions?reader_id={karim}").int_at("items.size") == 2
+  })
+}
+
+test "a renewal follows the subscription that ends last, and not the one that was entered last" {
+  with_server(() => {
+    add_issues(1, 1)
+    nour = add_reader("Nour")
+    _ = subscribe(nour, 6, dollars("60"))
+    _ = subscribe(nour, 2, dollars("20"), 2)
+    expect subscribe(nour, 6, dollars("60")).int_at("first_issue") == 7
+  })
 }
 
 test "a subscription that's voided and entered again doesn't jump past its renewal" {
@@ -157,6 +182,15 @@ test "a refusal saves nothing, and leaves its idempotency key for the corrected 
 
     chosen = Write { ..write, body: scene.subscription_json(nour, 3, dollars("90"), 1) }
     expect issues_of(chosen.send("receipt-1")) == (1, 3)
+  })
+}
+
+test "renewals that are entered at once follow one another" {
+  with_server(() => {
+    add_issues(1, 1)
+    nour = add_reader("Nour")
+    starts = tasks.map_index(3, _ => subscribe(nour, 4, dollars("40")).int_at("first_issue"))
+    expect starts.sorted() == [1, 5, 9]
   })
 }
 

@@ -1,7 +1,5 @@
 import keys
-import tasks
 import server/scenarios
-import server/test_db
 import ./scene { add_issues, add_reader, dollars, pounds, publisher, ship, with_server }
 
 with scenarios, Keys, keys.KeyChecks = scene.fake_keys()
@@ -28,20 +26,6 @@ test "a subscription is earned issue by issue, at the rate on receipt" {
     ship(48)
     ship(49)
     expect standing(id) == ["100.00", "0.00", "0"]
-  })
-}
-
-test "a subscription starts at the next issue to ship, or after the reader's last" {
-  with_server(() => {
-    add_issues(1, 4)
-    (nour, karim) = (add_reader("Nour"), add_reader("Karim"))
-    expect scene.subscribe(nour, 1, dollars("10")).int_at("first_issue") == 1
-    ship(1)
-    ship(2)
-    expect scene.subscribe(karim, 6, dollars("60")).int_at("first_issue") == 3
-    expect scene.subscribe(karim, 6, dollars("60")).int_at("first_issue") == 9
-    expect scene.subscribe(nour, 1, dollars("10")).int_at("first_issue") == 3
-    expect publisher().get("/subscriptions?reader_id={karim}").int_at("items.size") == 2
   })
 }
 
@@ -72,42 +56,6 @@ test "a subscription that makes no sense is refused" {
   })
 }
 
-test "renewals that are entered at once follow one another" {
-  with_server(() => {
-    add_issues(1, 1)
-    nour = add_reader("Nour")
-    starts = tasks.map_index(3, _ => scene.subscribe(nour, 4, dollars("40")).int_at("first_issue"))
-    expect starts.sorted() == [1, 5, 9]
-  })
-}
-
-test "a retry doesn't count a payment twice, even if a reply is lost" {
-  set_time_limit(5m)
-  with_server(() => {
-    add_issues(1, 1)
-    body = scene.subscription_json(add_reader("Nour"), 3, dollars("100"))
-    client = publisher().with_header("idempotency-key", "receipt-1")
-    _ = simulate(only: [:lost_reply], () => client.post("/subscriptions", body))
-    expect client.post("/subscriptions", body).status() == 201
-    expect publisher().get("/subscriptions").int_at("items.size") == 1
-  })
-}
-
-test "the database refuses to lose a cent, or to change a recorded rate" {
-  with_server(() => {
-    add_issues(1, 1)
-    id = scene.subscribe(add_reader("Nour"), 3, pounds("8950000", "89500")).int_at("id")
-    with db.Pool = db.new_pool(), db.Db = test_db.of_scene() {
-      expect db.execute("update share set usd = usd - 0.01 where issue = 1") fails _
-      expect db.execute("delete from share where issue = 3") fails _
-      expect db.execute("update subscription set amount = amount * 2, rate = rate * 2") fails _
-      expect db.execute("update subscription set rate = rate") == 1
-    }
-
-    expect standing(id) == ["0.00", "100.00", "3"]
-  })
-}
-
 test "a void subscription is still shown, but earns nothing and promises nothing" {
   with_server(() => {
     add_issues(1, 1)
@@ -119,16 +67,6 @@ test "a void subscription is still shown, but earns nothing and promises nothing
     expect publisher().get("/subscriptions/{id}").json_at("is_void") == "true"
     expect standing(id) == ["0.00", "0.00", "0"]
     expect scene.subscribe(nour, 3, dollars("90")).int_at("first_issue") == 2
-  })
-}
-
-test "a renewal follows the subscription that ends last, and not the one that was entered last" {
-  with_server(() => {
-    add_issues(1, 1)
-    nour = add_reader("Nour")
-    _ = scene.subscribe(nour, 6, dollars("60"))
-    _ = scene.subscribe(nour, 2, dollars("20"), 2)
-    expect scene.subscribe(nour, 6, dollars("60")).int_at("first_issue") == 7
   })
 }
 
