@@ -1,14 +1,18 @@
 #!/usr/bin/env python3
-"""Enters 20,000 readers through the built server. Reading every page of any list has to stay quick,
-with or without the statistics that Postgres plans by.
+"""Gives the built server 20,000 readers. Reading every page of any list has to stay quick, with or
+without the statistics that Postgres plans by.
+
+Clerks enter 2,000 of the readers, or as many as the argument says, and SQL adds the rest.
 """
 import os
 import subprocess
+import sys
 from concurrent.futures import ThreadPoolExecutor
 
 from service import Service, timed
 
 READERS = 20_000
+ENTERED = int(sys.argv[1]) if len(sys.argv) > 1 else 2_000
 TABLES = ["issue", "reader", "subscription", "share", "account", "delivery", "payment", "entry"]
 service = Service()
 call = service.call
@@ -30,6 +34,21 @@ def subscribe(reader):
 def read_quickly(path):
     """Each list takes about a second or less, unless its work grows faster than its rows do."""
     return timed(path, lambda: service.every_page(path, seconds=5))
+
+
+def add_other_readers(first_id):
+    """Returns their ids. Each has the same subscription as those that the clerks entered."""
+    ids = list(range(first_id, first_id + READERS - ENTERED))
+    sql(f"""
+        insert into reader (id, name, address)
+          select {first_id - ENTERED} + n, 'Reader ' || n, ''
+          from generate_series({ENTERED}, {READERS - 1}) n;
+        with paid as (
+          insert into subscription (reader_id, first_issue, last_issue, amount, currency, paid_on, usd)
+          select id, 4, 15, 60, 'USD', '2026-01-01', 60 from reader where id >= {first_id} returning id)
+        insert into share select id, issue, 5 from paid, generate_series(4, 15) issue
+        """)
+    return ids
 
 
 def add_shops():
@@ -68,9 +87,10 @@ def main():
         call("POST", f"/issues/{number}/shipment", {})
 
     with ThreadPoolExecutor(3) as clerks:
-        readers = sorted(clerks.map(add_reader, range(READERS)))
+        readers = sorted(clerks.map(add_reader, range(ENTERED)))
         list(clerks.map(subscribe, readers))
 
+    readers += add_other_readers(readers[-1] + 1)
     add_shops()
     check_other_lists()
     check_owed(readers)
